@@ -1,0 +1,15 @@
+# Notes
+
+## Open questions about the spec
+- **What if one path to a class is shared and another isn't?** C++ gives the object two copies, but SPEC.md says that a shared base appears exactly once. The unshared copy is already fixed inside a parent's layout, so the two can't be merged. Such a class is refused, with the paths named.
+- **What if "back" has two answers?** An object can hold two copies of a class that both lead to one shared base. The base's offset doesn't say which copy it was reached from, so the cast back is refused as ambiguous. It never guesses.
+- **When is a method with competing overrides refused?** If they compete for one part (a shared base), the class is refused when it's added, since that part's table can't be filled. If each has a part to itself (two unrelated parents, or two copies of a base), the class is accepted, and only a call that doesn't say which part it means is refused. C++ does the same.
+
+## Rules that must always hold
+1. A shared base appears exactly once in an object, however many paths lead to it.
+2. Writing one field never changes another, or a table pointer. Each is aligned, and inside its object.
+3. Casting to a base and back returns the original offset, and never another part's.
+4. A cast with more than one answer is refused, with the competing paths named. One with a single answer isn't.
+5. A call runs the most derived override, on that override's own part. If two overrides compete, it's refused with their paths named.
+6. What I compiled against a class works on that class's part of any object, including classes that are added later.
+7. A refusal changes nothing, and building an object touches no byte outside it.
