@@ -1,0 +1,18 @@
+// What a compiler tells the package about its target and its classes.
+
+pub type PointerSize = Int where it == 4 or it == 8
+
+pub data Options {
+  // The size and alignment of a table pointer, in bytes.
+  pointer_size: PointerSize = 8,
+}
+
+// The size and alignment are in bytes. The size may be 0, and the alignment is a power of two.
+pub data Field { name: Text, size: Int, align: Int }
+
+pub data Class { name: Text, fields: List<Field> = [] }
+
+// An offset has to fit in a signed pointer on the target, and an object in a Stet buffer.
+pub fn Options.max_object_size(self) -> Size {
+  if @pointer_size == 4 { (1 << 31) - 1 } else { 1 << 56 }
+}

@@ -1,0 +1,19 @@
+// Why a class, a cast or a lookup was refused.
+
+pub type Reason = duplicate_class | duplicate_field | invalid_field | too_large
+
+// `class` is the class that was being added or asked about. `name` is the member or the other class
+// that's at fault, if there is one.
+pub data Refusal { reason: Reason, class: Text, name: Text = "" }
+
+pub Refusal is Shown {
+  fn text(self) -> Text {
+    match @reason {
+      :duplicate_class => "there is already a class named {@class}"
+      :duplicate_field => "{@class} declares the field {@name} twice"
+      :invalid_field =>
+        "{@class}.{@name} has a negative size, or an alignment that isn't a power of two"
+      :too_large => "an object of {@class} would be too large for the target"
+    }
+  }
+}
