@@ -1,6 +1,6 @@
 // Object layout for a language with multiple inheritance.
 //
-// Add each class to a Hierarchy, and it says where the class's fields sit.
+// Add each class to a Hierarchy, and it says where the class's parents and fields sit.
 
 pub module
 
@@ -12,10 +12,13 @@ pub type PointerSize = declaration.PointerSize
 
 pub type Options = declaration.Options
 pub type Class = declaration.Class
+pub type Parent = declaration.Parent
 pub type Field = declaration.Field
 
 pub type ClassId = layout.ClassId
 pub type Layout = layout.Layout
+pub type Body = layout.Body
+pub type Part = layout.Part
 pub type PlacedField = layout.PlacedField
 
 pub type Refusal = refusal.Refusal

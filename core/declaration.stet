@@ -1,16 +1,23 @@
 // What a compiler tells the package about its target and its classes.
 
+import ./layout { ClassId }
+
 pub type PointerSize = Int where it == 4 or it == 8
 
 pub data Options {
   // The size and alignment of a table pointer, in bytes.
   pointer_size: PointerSize = 8,
+  // The most parts that one object may have. Each diamond that isn't shared doubles them, so set
+  // this if the classes come from someone you don't trust.
+  max_parts: Size? = none,
 }
 
 // The size and alignment are in bytes. The size may be 0, and the alignment is a power of two.
 pub data Field { name: Text, size: Int, align: Int }
 
-pub data Class { name: Text, fields: List<Field> = [] }
+pub data Parent { class: ClassId }
+
+pub data Class { name: Text, parents: List<Parent> = [], fields: List<Field> = [] }
 
 // An offset has to fit in a signed pointer on the target, and an object in a Stet buffer.
 pub fn Options.max_object_size(self) -> Size {

@@ -1,6 +1,12 @@
 // Why a class, a cast or a lookup was refused.
 
-pub type Reason = duplicate_class | duplicate_field | invalid_field | too_large
+pub type Reason =
+  | duplicate_class
+  | duplicate_parent
+  | duplicate_field
+  | invalid_field
+  | too_large
+  | too_many_parts
 
 // `class` is the class that was being added or asked about. `name` is the member or the other class
 // that's at fault, if there is one.
@@ -10,10 +16,12 @@ pub Refusal is Shown {
   fn text(self) -> Text {
     match @reason {
       :duplicate_class => "there is already a class named {@class}"
+      :duplicate_parent => "{@class} lists the parent {@name} twice"
       :duplicate_field => "{@class} declares the field {@name} twice"
       :invalid_field =>
         "{@class}.{@name} has a negative size, or an alignment that isn't a power of two"
       :too_large => "an object of {@class} would be too large for the target"
+      :too_many_parts => "an object of {@class} would have more parts than max_parts allows"
     }
   }
 }

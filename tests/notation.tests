@@ -1,0 +1,35 @@
+// A short way to write hierarchies in tests. Each class is "Name: parents | members", where a field
+// is "name=size" and is aligned to its size.
+
+import objectlayout { Class, ClassId, Field, Hierarchy, Options, Parent }
+
+pub fn hierarchy(declarations: [Str], options: Options = Options {}) -> Hierarchy {
+  var classes = Hierarchy.new(options)
+  for declaration in declarations { _ = classes.add(parse(classes, declaration)) }
+  classes
+}
+
+pub fn parse(classes: Hierarchy, declaration: Str) -> Class {
+  (head, members) = declaration.cut('|')
+  (name, parents) = head.cut(':')
+  var class = Class { name: name.trim() }
+  for word in (parents else "").words() { class.parents.push(Parent { class: id(classes, word) }) }
+
+  for word in (members else "").words() {
+    (member, digits) = word.cut('=')
+    size = digits?.to_int() else panic("a field has a size")
+    class.fields.push(Field { name: member, size, align: size })
+  }
+
+  class
+}
+
+pub fn id(classes: Hierarchy, name: Str) -> ClassId {
+  classes.find(name) else panic("the test declared this class")
+}
+
+// Lists an object's parts, as in "D@0 B@0 C@16".
+pub fn parts(classes: Hierarchy, name: Str) -> Text {
+  layout = classes.layout(id(classes, name))
+  layout.parts.map(part => "{classes.layout(part.class).name}@{part.offset}").join(" ")
+}
