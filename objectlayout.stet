@@ -19,9 +19,11 @@ pub type ClassId = layout.ClassId
 pub type Layout = layout.Layout
 pub type Body = layout.Body
 pub type Part = layout.Part
+pub type SharedBase = layout.SharedBase
 pub type PlacedField = layout.PlacedField
 
 pub type Refusal = refusal.Refusal
+pub type InheritancePath = refusal.InheritancePath
 pub type Reason = refusal.Reason
 
 // The classes of one program. Use a ClassId only with the Hierarchy that it came from.

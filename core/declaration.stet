@@ -15,7 +15,8 @@ pub data Options {
 // The size and alignment are in bytes. The size may be 0, and the alignment is a power of two.
 pub data Field { name: Text, size: Int, align: Int }
 
-pub data Parent { class: ClassId }
+// A shared parent appears once in an object, however many of its classes inherit from it.
+pub data Parent { class: ClassId, is_shared: Bool = false }
 
 pub data Class { name: Text, parents: List<Parent> = [], fields: List<Field> = [] }
 

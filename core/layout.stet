@@ -1,11 +1,14 @@
 // Decides where everything sits inside an object.
 //
-// A class's body is its parents' bodies and then its fields, each in the order declared. It begins
-// with a table pointer. If it has a parent, the first one is its primary parent, and the two use
-// the same pointer.
+// A class's body is its unshared parents' bodies and then its fields, each in the order declared.
+// It begins with a table pointer. Its first unshared parent, if it has one, is its primary parent,
+// and the two use the same pointer.
+//
+// An object is its class's body, and then the body of each shared base, in the order that a
+// depth-first walk of the parents first meets them.
 
-import ./declaration { Class, Field, Options }
-import ./refusal { Refusal }
+import ./declaration { Class, Field, Options, Parent }
+import ./refusal { InheritancePath, Refusal }
 import ./space { Space }
 
 // Classes are numbered from 0, in the order that they were added.
@@ -13,17 +16,21 @@ pub type ClassId = index of Layouts.classes
 
 pub type Layouts { pub readonly options: Options, pub readonly classes: List<Layout> = [] }
 
-pub data Layout {
-  name: Text,
-  size: Size,
-  align: Size,
-  body: Body,
-  primary: ClassId?,
+pub type Layout {
+  pub readonly name: Text,
+  pub readonly size: Size,
+  pub readonly align: Size,
+  pub readonly body: Body,
+  pub readonly primary: ClassId?,
   // The fields that the class itself declares, in order.
-  fields: Map<Text, PlacedField>,
+  pub readonly fields: Map<Text, PlacedField>,
   // Every part of an object, by offset. The first is the object itself, and each part is followed
   // by the others in its body.
-  parts: List<Part>,
+  pub readonly parts: List<Part>,
+  // Every shared base, direct or not, by offset.
+  pub readonly shared_bases: Map<ClassId, SharedBase>,
+  // The parts again, by class and then by offset.
+  directory: List<Entry>,
 }
 
 // What a class takes up inside another. Its size isn't padded, so a child can use the tail.
@@ -33,9 +40,18 @@ pub data Body { size: Size, align: Size, part_count: Size }
 pub data Part {
   class: ClassId,
   offset: Size,
-  // The position in `parts` of the part that names this one as its parent.
+  // The position in `parts` of the part that names this one as its parent. For a shared base, it's
+  // the first part that does.
   child: u32? = none,
+  // The shared base whose body this part is in, or none if it's in the object's own.
+  shared_base: ClassId? = none,
 }
+
+// `part` is a position in `parts`. `slot` says which of the offsets in the class's table leads to
+// this base.
+pub data SharedBase { part: u32, slot: Size }
+
+internal data Entry { class: ClassId, part: u32 }
 
 // The offset is from the start of the part whose class declares the field.
 pub data PlacedField { offset: Size, size: Size }
@@ -55,25 +71,57 @@ pub fn Layouts.lay_out(self, class: Class) -> Layout fails Refusal {
     parts: [Part { class: @next_id(), offset: 0 }],
   }
 
-  primary = class.parents.first()?.class
+  primary = class.parents.first_where(parent => not parent.is_shared)?.class
   if primary is none {
     _ = draft.reserve(@options.pointer_size, @options.pointer_size)
   }
 
-  for parent in class.parents { draft.place_body(self, parent.class, child: 0) }
+  starts = class.parents.map(parent => {
+    if parent.is_shared { none } else { some(draft.place_body(self, parent.class, 0, none)) }
+  })
 
   fields = draft.place_fields(class.fields)
   body = Body { size: draft.space.used, align: draft.space.align, part_count: draft.parts.size }
 
-  Layout {
+  for at, parent in class.parents {
+    start = starts[at] else draft.place_shared(self, parent.class, child: 0)
+    draft.place_inherited_shared(self, @classes[parent.class], start)
+  }
+
+  layout = Layout {
     name: class.name,
     size: draft.space.padded_size(),
     align: draft.space.align,
     body,
     primary,
     fields,
+    shared_bases: @number_slots(draft.shared_parts, primary),
+    directory: directory_of(draft.parts),
     parts: draft.parts,
   }
+
+  @check_shared_once(layout)
+  layout
+}
+
+// Finds the parts of an object that are of the given class, by offset.
+internal fn Layout.copies(self, class: ClassId) -> [Entry] {
+  start = @directory.partition_point(entry => entry.class < class)
+  rest = @directory[start..]
+  rest[..rest.partition_point(entry => entry.class == class)]
+}
+
+// The layout's own class needn't have been added yet.
+internal fn Layouts.path_to(self, layout: Layout, part: u32) -> InheritancePath {
+  var path = List<Text>(), at = part
+  while layout.parts[at].child is some(child) {
+    path.push(@classes[layout.parts[at].class].name)
+    at = child
+  }
+
+  path.push(layout.name)
+  path.reverse()
+  path
 }
 
 fn Layouts.check_parents(self, class: Class) {
@@ -85,12 +133,56 @@ fn Layouts.check_parents(self, class: Class) {
   }
 }
 
-// An object whose layout is being decided.
-type Draft { name: Str, space: Space, parts: List<Part> }
+// An unshared copy is fixed inside its child's body, so it can't be merged with the shared one.
+fn Layouts.check_shared_once(self, layout: Layout) {
+  for base, _ in layout.shared_bases {
+    copies = layout.copies(base)
+    if copies.size > 1 {
+      paths = copies.map(entry => @path_to(layout, entry.part))
+      fail Refusal { reason: :partly_shared, class: layout.name, name: base.name, paths }
+    }
+  }
+}
+
+// A class uses the same table as its primary parent, so that parent's shared bases keep their
+// slots.
+fn Layouts.number_slots(
+  self,
+  shared_parts: Map<ClassId, u32>,
+  primary: ClassId?,
+) -> Map<ClassId, SharedBase> {
+  var bases = Map<ClassId, SharedBase>()
+  var next_slot = primary.map(parent => parent.shared_bases.size) else 0
+  for base, part in shared_parts {
+    if primary is some(parent) and parent.shared_bases.get(base) is some(inherited) {
+      bases[base] = SharedBase { part, slot: inherited.slot }
+    } else {
+      bases[base] = SharedBase { part, slot: next_slot }
+      next_slot += 1
+    }
+  }
+
+  bases
+}
+
+fn directory_of(parts: [Part]) -> List<Entry> {
+  var entries = List.filled_by(parts.size, at => Entry { class: parts[at].class, part: u32(at) })
+  entries.sort_by_int(entry => Int(entry.class))
+  entries
+}
+
+// An object whose layout is being decided. Its placing methods return positions in `parts`.
+type Draft { name: Str, space: Space, parts: List<Part>, shared_parts: Map<ClassId, u32> = Map() }
 
 // Places a base's body, just as it is in the base's own objects. That's what lets code that was
 // compiled for the base work on this part.
-fn Draft.place_body(edit self, layouts: Layouts, base: ClassId, child: u32) {
+fn Draft.place_body(
+  edit self,
+  layouts: Layouts,
+  base: ClassId,
+  child: u32,
+  shared_base: ClassId?,
+) -> u32 {
   layout = layouts.classes[base]
   if layouts.options.max_parts is some(most) and @parts.size + layout.body.part_count > most {
     fail Refusal { reason: :too_many_parts, class: @name }
@@ -103,7 +195,32 @@ fn Draft.place_body(edit self, layouts: Layouts, base: ClassId, child: u32) {
       class: part.class,
       offset: offset + part.offset,
       child: part.child.map(at => start + at) else child,
+      shared_base,
     })
+  }
+
+  start
+}
+
+// Places a shared base's body, unless it's there already.
+fn Draft.place_shared(edit self, layouts: Layouts, base: ClassId, child: u32) -> u32 {
+  if @shared_parts.get(base) is some(start) { return start }
+  start = @place_body(layouts, base, child, base)
+  @shared_parts[base] = start
+  start
+}
+
+// Places the shared bases of a parent whose own body begins at the part `start`.
+fn Draft.place_inherited_shared(edit self, layouts: Layouts, parent: Layout, start: u32) {
+  for base, found in parent.shared_bases {
+    // The base's child is in the parent's body, or in that of a shared base that came earlier.
+    child_there = parent.parts[found.part].child else panic("a base has a child")
+    child = match parent.parts[child_there].shared_base {
+      none => start + child_there
+      some(earlier) => @shared_parts[earlier] + (child_there - parent.shared_bases[earlier].part)
+    }
+
+    _ = @place_shared(layouts, base, child)
   }
 }
 

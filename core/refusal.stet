@@ -7,13 +7,18 @@ pub type Reason =
   | invalid_field
   | too_large
   | too_many_parts
+  | partly_shared
+
+// The names of the classes on the way from a class down to one of its parts, including both ends.
+pub type InheritancePath = List<Text>
 
 // `class` is the class that was being added or asked about. `name` is the member or the other class
-// that's at fault, if there is one.
-pub data Refusal { reason: Reason, class: Text, name: Text = "" }
+// that's at fault, if there is one. If several parts compete, `paths` has a path to each.
+pub data Refusal { reason: Reason, class: Text, name: Text = "", paths: List<InheritancePath> = [] }
 
 pub Refusal is Shown {
   fn text(self) -> Text {
+    paths = @paths.map(path => path.join(" -> ")).join("; ")
     match @reason {
       :duplicate_class => "there is already a class named {@class}"
       :duplicate_parent => "{@class} lists the parent {@name} twice"
@@ -22,6 +27,7 @@ pub Refusal is Shown {
         "{@class}.{@name} has a negative size, or an alignment that isn't a power of two"
       :too_large => "an object of {@class} would be too large for the target"
       :too_many_parts => "an object of {@class} would have more parts than max_parts allows"
+      :partly_shared => "{@class} inherits {@name} both as shared and as unshared: {paths}"
     }
   }
 }

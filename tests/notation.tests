@@ -1,7 +1,7 @@
-// A short way to write hierarchies in tests. Each class is "Name: parents | members", where a field
-// is "name=size" and is aligned to its size.
+// A short way to write hierarchies in tests. Each class is "Name: parents | members", where a
+// shared parent is "*Name", and a field is "name=size" and is aligned to its size.
 
-import objectlayout { Class, ClassId, Field, Hierarchy, Options, Parent }
+import objectlayout { Class, ClassId, Field, Hierarchy, Options, Parent, Refusal }
 
 pub fn hierarchy(declarations: [Str], options: Options = Options {}) -> Hierarchy {
   var classes = Hierarchy.new(options)
@@ -13,7 +13,10 @@ pub fn parse(classes: Hierarchy, declaration: Str) -> Class {
   (head, members) = declaration.cut('|')
   (name, parents) = head.cut(':')
   var class = Class { name: name.trim() }
-  for word in (parents else "").words() { class.parents.push(Parent { class: id(classes, word) }) }
+  for word in (parents else "").words() {
+    parent = id(classes, word.trim_prefix("*"))
+    class.parents.push(Parent { class: parent, is_shared: word.starts_with("*") })
+  }
 
   for word in (members else "").words() {
     (member, digits) = word.cut('=')
@@ -32,4 +35,10 @@ pub fn id(classes: Hierarchy, name: Str) -> ClassId {
 pub fn parts(classes: Hierarchy, name: Str) -> Text {
   layout = classes.layout(id(classes, name))
   layout.parts.map(part => "{classes.layout(part.class).name}@{part.offset}").join(" ")
+}
+
+// Returns the message that an action is refused with.
+pub fn refusal<T>(action: fn() -> T fails Refusal) -> Text {
+  _ = action() catch e { return "{e}" }
+  "not refused"
 }
