@@ -6,6 +6,7 @@ pub module
 
 import ./core/declaration
 import ./core/layout { Layouts }
+import ./core/lookup
 import ./core/refusal
 
 pub type PointerSize = declaration.PointerSize
@@ -21,6 +22,9 @@ pub type Body = layout.Body
 pub type Part = layout.Part
 pub type SharedBase = layout.SharedBase
 pub type PlacedField = layout.PlacedField
+
+pub type Upcast = lookup.Upcast
+pub type FieldAccess = lookup.FieldAccess
 
 pub type Refusal = refusal.Refusal
 pub type InheritancePath = refusal.InheritancePath
@@ -49,3 +53,14 @@ pub fn Hierarchy.add(edit self, class: Class) -> ClassId fails Refusal {
 pub fn Hierarchy.find(self, name: Str) -> ClassId? { @ids.get(name) }
 
 pub fn Hierarchy.layout(self, class: ClassId) -> read Layout { @layouts.classes[class] }
+
+// Says how to cast a class to itself or to one of its bases, which it must have exactly one of.
+pub fn Hierarchy.upcast(self, from: ClassId, to: ClassId) -> Upcast fails Refusal {
+  lookup.upcast(@layouts, from, to)
+}
+
+// Says how to reach a field that a class declares or inherits. A class's field hides those of the
+// same name in its bases.
+pub fn Hierarchy.field(self, class: ClassId, name: Str) -> FieldAccess fails Refusal {
+  lookup.field(@layouts, class, name)
+}

@@ -8,6 +8,10 @@ pub type Reason =
   | too_large
   | too_many_parts
   | partly_shared
+  | not_a_base
+  | ambiguous_cast
+  | no_such_field
+  | ambiguous_field
 
 // The names of the classes on the way from a class down to one of its parts, including both ends.
 pub type InheritancePath = List<Text>
@@ -28,6 +32,10 @@ pub Refusal is Shown {
       :too_large => "an object of {@class} would be too large for the target"
       :too_many_parts => "an object of {@class} would have more parts than max_parts allows"
       :partly_shared => "{@class} inherits {@name} both as shared and as unshared: {paths}"
+      :not_a_base => "{@name} isn't a base of {@class}"
+      :ambiguous_cast => "the cast to {@name} is ambiguous in {@class}: {paths}"
+      :no_such_field => "{@class} has no field {@name}"
+      :ambiguous_field => "the field {@name} is ambiguous in {@class}: {paths}"
     }
   }
 }

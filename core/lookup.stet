@@ -1,0 +1,108 @@
+// Works out, at compile time, how to get from a class to one of its bases or fields.
+
+import ./layout { ClassId, Layout, Layouts }
+import ./refusal { Reason, Refusal }
+
+// How to turn the address of a `from` part into that of its `to` part, in any object. If there's a
+// `shared_slot`, add the shared offset that the part's table has in that slot. Then add `offset`.
+pub type Upcast {
+  pub readonly from: ClassId,
+  pub readonly to: ClassId,
+  pub readonly shared_slot: Size?,
+  pub readonly offset: Size,
+}
+
+// A field is `offset` bytes into the part that `upcast` leads to.
+pub type FieldAccess {
+  pub readonly upcast: Upcast,
+  pub readonly offset: Size,
+  pub readonly size: Size,
+}
+
+pub fn upcast(layouts: Layouts, from: ClassId, to: ClassId) -> Upcast fails Refusal {
+  match layouts.classes[from].copies(to) {
+    [] => fail Refusal { reason: :not_a_base, class: from.name, name: to.name }
+    [only] => upcast_to_part(layouts, from, only.part)
+    copies => fail ambiguity(layouts, :ambiguous_cast, from, to.name, copies.map(each => each.part))
+  }
+}
+
+pub fn field(layouts: Layouts, class: ClassId, name: Str) -> FieldAccess fails Refusal {
+  match declarers(layouts, class, base => base.fields.has(name)) {
+    [] => fail Refusal { reason: :no_such_field, class: class.name, name }
+    [part] => {
+      to_owner = upcast_to_part(layouts, class, part)
+      placed = to_owner.to.fields[name]
+      FieldAccess { upcast: to_owner, offset: placed.offset, size: placed.size }
+    }
+    parts => fail ambiguity(layouts, :ambiguous_field, class, name, parts)
+  }
+}
+
+internal fn upcast_to_part(layouts: Layouts, from: ClassId, at: u32) -> Upcast {
+  layout = layouts.classes[from]
+  part = layout.parts[at]
+  base = part.shared_base
+    else return Upcast { from, to: part.class, shared_slot: none, offset: part.offset }
+
+  // A shared base moves from one kind of object to another, but its body moves as a whole.
+  found = layout.shared_bases[base]
+  offset = part.offset - layout.parts[found.part].offset
+  Upcast { from, to: part.class, shared_slot: found.slot, offset }
+}
+
+// Returns the parts of a class that declare a member, apart from those that another one hides.
+internal fn declarers(
+  layouts: Layouts,
+  class: ClassId,
+  declares: fn(ClassId) -> Bool,
+) -> List<u32> {
+  if declares(class) { return [0] }
+
+  layout = layouts.classes[class]
+  var found = List<u32>()
+  for at in 1..layout.parts.size {
+    if declares(layout.parts[at].class) { found.push(u32(at)) }
+  }
+
+  keep_most_derived(layouts, layout, edit found)
+  found
+}
+
+// Drops each candidate that's a base of another. They are positions in `layout.parts`, in order.
+internal fn keep_most_derived(layouts: Layouts, layout: Layout, edit candidates: List<u32>) {
+  if candidates.size < 2 { return }
+
+  var hidden_bases = Set<ClassId>(), body_end = 0
+  candidates.retain(at => {
+    part = layout.parts[at]
+    if at < body_end or is_hidden(part.shared_base, hidden_bases) { return false }
+
+    body_end = at + part.class.body.part_count
+    for base, _ in part.class.shared_bases { hidden_bases.add(base) }
+    true
+  })
+
+  // A shared base can be placed before another that inherits from it.
+  candidates.retain(at => not is_hidden(layout.parts[at].shared_base, hidden_bases))
+}
+
+fn is_hidden(shared_base: ClassId?, hidden_bases: Set<ClassId>) -> Bool {
+  shared_base is some(base) and hidden_bases.has(base)
+}
+
+internal fn ambiguity(
+  layouts: Layouts,
+  reason: Reason,
+  class: ClassId,
+  name: Str,
+  parts: [u32],
+) -> Refusal {
+  layout = layouts.classes[class]
+  Refusal {
+    reason,
+    class: layout.name,
+    name,
+    paths: parts.map(part => layouts.path_to(layout, part)),
+  }
+}
