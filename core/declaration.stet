@@ -21,6 +21,6 @@ pub data Parent { class: ClassId, is_shared: Bool = false }
 pub data Class { name: Text, parents: List<Parent> = [], fields: List<Field> = [] }
 
 // An offset has to fit in a signed pointer on the target, and an object in a Stet buffer.
-pub fn Options.max_object_size(self) -> Size {
+internal fn Options.max_object_size(self) -> Size {
   if @pointer_size == 4 { (1 << 31) - 1 } else { 1 << 56 }
 }

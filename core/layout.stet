@@ -14,7 +14,7 @@ import ./space { Space }
 // Classes are numbered from 0, in the order that they were added.
 pub type ClassId = index of Layouts.classes
 
-pub type Layouts { pub readonly options: Options, pub readonly classes: List<Layout> = [] }
+internal type Layouts { pub readonly options: Options, pub readonly classes: List<Layout> = [] }
 
 pub type Layout {
   pub readonly name: Text,
@@ -56,14 +56,14 @@ internal data Entry { class: ClassId, part: u32 }
 // The offset is from the start of the part whose class declares the field.
 pub data PlacedField { offset: Size, size: Size }
 
-pub fn Layouts.new(options: Options) -> Layouts { Layouts { options } }
+internal fn Layouts.new(options: Options) -> Layouts { Layouts { options } }
 
-pub fn Layouts.next_id(self) -> ClassId { ClassId(@classes.size) }
+internal fn Layouts.next_id(self) -> ClassId { ClassId(@classes.size) }
 
-pub fn Layouts.push(edit self, take layout: Layout) { @classes.push(layout) }
+internal fn Layouts.push(edit self, take layout: Layout) { @classes.push(layout) }
 
 // Returns the layout that the class would have if it were added next.
-pub fn Layouts.lay_out(self, class: Class) -> Layout fails Refusal {
+internal fn Layouts.lay_out(self, class: Class) -> Layout fails Refusal {
   @check_parents(class)
   var draft = Draft {
     name: class.name,

@@ -19,7 +19,7 @@ pub type FieldAccess {
   pub readonly size: Size,
 }
 
-pub fn upcast(layouts: Layouts, from: ClassId, to: ClassId) -> Upcast fails Refusal {
+internal fn upcast(layouts: Layouts, from: ClassId, to: ClassId) -> Upcast fails Refusal {
   match layouts.classes[from].copies(to) {
     [] => fail Refusal { reason: :not_a_base, class: from.name, name: to.name }
     [only] => upcast_to_part(layouts, from, only.part)
@@ -27,7 +27,7 @@ pub fn upcast(layouts: Layouts, from: ClassId, to: ClassId) -> Upcast fails Refu
   }
 }
 
-pub fn field(layouts: Layouts, class: ClassId, name: Str) -> FieldAccess fails Refusal {
+internal fn field(layouts: Layouts, class: ClassId, name: Str) -> FieldAccess fails Refusal {
   match declarers(layouts, class, base => base.fields.has(name)) {
     [] => fail Refusal { reason: :no_such_field, class: class.name, name }
     [part] => {

@@ -1,14 +1,14 @@
 // Hands out the bytes of one object, from front to back. Every offset in a layout starts here.
 
 // The bytes that have been handed out so far, and the strictest alignment among them.
-pub type Space { limit: Size, pub readonly used: Size = 0, pub readonly align: Size = 1 }
+internal type Space { limit: Size, pub readonly used: Size = 0, pub readonly align: Size = 1 }
   where align > 0
 
-pub fn Space.new(limit: Size) -> Space { Space { limit } }
+internal fn Space.new(limit: Size) -> Space { Space { limit } }
 
 // Returns the first aligned offset after everything that was reserved before, or none if the
 // object, with its padding, would then be over the limit.
-pub fn Space.reserve(edit self, size: Int, align: Int) -> Size? {
+internal fn Space.reserve(edit self, size: Int, align: Int) -> Size? {
   require size >= 0, align > 0
 
   spec padded_end = aligned(aligned(old @used, align) + size, max(old @align, align))
@@ -34,7 +34,7 @@ pub fn Space.reserve(edit self, size: Int, align: Int) -> Size? {
 }
 
 // The object's size, padded so that each object in an array is aligned.
-pub fn Space.padded_size(self) -> Int {
+internal fn Space.padded_size(self) -> Int {
   claim result % @align == 0 and @used <= result < @used + @align
 
   @used.round_up(@align)
