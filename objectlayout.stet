@@ -9,10 +9,13 @@ import ./core/hierarchy
 import ./core/layout
 import ./core/lookup
 import ./core/refusal
+import ./core/runtime
+import ./core/table
 
 pub type PointerSize = declaration.PointerSize
 
 pub type Hierarchy = hierarchy.Hierarchy
+pub type Tables = runtime.Tables
 
 pub type Options = declaration.Options
 pub type Class = declaration.Class
@@ -26,9 +29,11 @@ pub type Part = layout.Part
 pub type SharedBase = layout.SharedBase
 pub type PlacedField = layout.PlacedField
 
+pub type Table = table.Table
 pub type Upcast = lookup.Upcast
 pub type FieldAccess = lookup.FieldAccess
 
 pub type Refusal = refusal.Refusal
 pub type InheritancePath = refusal.InheritancePath
+pub type BadAddress = runtime.BadAddress
 pub type Reason = refusal.Reason

@@ -22,6 +22,8 @@ pub type Layout {
   pub readonly align: Size,
   pub readonly body: Body,
   pub readonly primary: ClassId?,
+  // How many bases use the same table pointer: the primary parent, its own, and so on.
+  pub readonly depth: Size,
   // The fields that the class itself declares, in order.
   pub readonly fields: Map<Text, PlacedField>,
   // Every part of an object, by offset. The first is the object itself, and each part is followed
@@ -94,6 +96,7 @@ internal fn Layouts.lay_out(self, class: Class) -> Layout fails Refusal {
     align: draft.space.align,
     body,
     primary,
+    depth: primary.map(parent => parent.depth + 1) else 0,
     fields,
     shared_bases: @number_slots(draft.shared_parts, primary),
     directory: directory_of(draft.parts),

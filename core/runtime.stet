@@ -1,0 +1,100 @@
+// The run-time side: builds objects in a byte buffer, and finds its way around them by their table
+// pointers. An address is an offset into the buffer.
+//
+// Nothing here knows an object's class except from its bytes. Those may hold anything, so each
+// table pointer is checked as it's read.
+
+import ./layout { ClassId, Layout, Layouts }
+import ./lookup { FieldAccess, Upcast }
+import ./table { Table }
+
+// All that's needed at run time: each class's layout, as its type information, and its tables.
+pub type Tables {
+  internal layouts: Layouts,
+  all: List<Table> = [],
+  // The tables of class n are `all[starts[n]..starts[n + 1]]`.
+  starts: List<u32> = [0],
+}
+
+pub type BadAddress = out_of_bounds(Int) | misaligned(Int) | not_a_part(Int)
+
+pub BadAddress is Shown {
+  fn text(self) -> Text {
+    match self {
+      :out_of_bounds(at) => "the object at {at} isn't inside the buffer"
+      :misaligned(at) => "{at} isn't aligned for this class"
+      :not_a_part(at) => "no part of this class begins at {at}"
+    }
+  }
+}
+
+internal fn Tables.new(take layouts: Layouts) -> Tables { Tables { layouts } }
+
+internal fn Tables.next_number(self) -> u32 { u32(@all.size + 1) }
+
+internal fn Tables.add_class(edit self, take layout: Layout, take tables: List<Table>) {
+  @layouts.push(layout)
+  @all.append(tables)
+  @starts.push(u32(@all.size))
+}
+
+// Returns the tables that a class's objects point to, by offset.
+pub fn Tables.of(self, class: ClassId) -> [Table] {
+  @all[@starts[Int(class)]..@starts[Int(class) + 1]]
+}
+
+// Builds an object at an address, with zeros in its fields and padding.
+pub fn Tables.build(self, edit memory: [u8], at: Int, class: ClassId) fails BadAddress {
+  layout = @layouts.classes[class]
+  if not 0 <= at <= memory.size - layout.size { fail :out_of_bounds(at) }
+  if at & (layout.align - 1) != 0 { fail :misaligned(at) }
+
+  edit object = memory[at..at + layout.size]
+  object.fill(0)
+
+  // Pointers are little-endian, so the high half of an 8-byte one is already right.
+  for table in @of(class) { object.store_le32(table.offset, table.number) }
+}
+
+// Builds an object at the first aligned address after the buffer's end, and returns that address.
+pub fn Tables.append(self, edit memory: List<u8>, class: ClassId) -> Int {
+  layout = @layouts.classes[class]
+  at = memory.size.round_up(layout.align)
+  memory.grow_to(at + layout.size, 0)
+  for table in @of(class) { memory.store_le32(at + table.offset, table.number) }
+  at
+}
+
+// Returns the table of the part at an address, which has to be of the given class. The table says
+// what the whole object is, and where it starts.
+pub inline fn Tables.table_at(self, memory: [u8], at: Int, class: ClassId) -> read Table
+    fails BadAddress {
+  from self
+
+  pointer = if @layouts.options.pointer_size == 8 {
+    memory.le64(at) else fail :out_of_bounds(at)
+  } else {
+    u64(memory.le32(at) else fail :out_of_bounds(at))
+  }
+
+  if not 1 <= pointer <= @all.size { fail :not_a_part(at) }
+  table = @all[Int(pointer) - 1]
+  if table.classes.get(@layouts.classes[class].depth) != class { fail :not_a_part(at) }
+  if not 0 <= at - table.offset <= memory.size - table.object_size { fail :out_of_bounds(at) }
+  table
+}
+
+// Given the address of an `upcast.from` part, returns that of its `upcast.to` part.
+pub fn Tables.upcast(self, memory: [u8], at: Int, upcast: Upcast) -> Int fails BadAddress {
+  at + distance(@table_at(memory, at, upcast.from), upcast)
+}
+
+// Given the address of a part, returns that of one of its fields.
+pub fn Tables.field(self, memory: [u8], at: Int, access: FieldAccess) -> Int fails BadAddress {
+  @upcast(memory, at, access.upcast) + access.offset
+}
+
+inline fn distance(table: Table, upcast: Upcast) -> Int {
+  slot = upcast.shared_slot else return upcast.offset
+  table.shared_offsets[slot] + upcast.offset
+}

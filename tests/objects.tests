@@ -1,0 +1,81 @@
+import objectlayout { Hierarchy, Options }
+import ./notation { hierarchy, id }
+
+fn diamond(options: Options = Options {}) -> Hierarchy {
+  hierarchy(["A | a=4", "B: *A | b=4", "C: *A | c=4", "D: B C | d=4"], options)
+}
+
+test "an object is its table pointers and zeros, and the bytes around it are left alone" {
+  classes = hierarchy(["A | a=1", "B", "C: A B"], Options { pointer_size: 4 })
+  var memory = List.filled(20, u8(9))
+  classes.tables.build(edit memory, 4, id(classes, "C"))
+  expect memory == [9, 9, 9, 9, 3, 0, 0, 0, 0, 0, 0, 0, 4, 0, 0, 0, 9, 9, 9, 9]
+}
+
+test "an object has to fit and be aligned, or nothing is written" {
+  classes = hierarchy(["A | a=8"])
+  var memory = List.filled(24, u8(9))
+  at = each(-8, 16, Int.max_value(), Int.min_value())
+  expect classes.tables.build(edit memory, at, id(classes, "A")) fails :out_of_bounds(_)
+  expect classes.tables.build(edit memory, 4, id(classes, "A")) fails :misaligned(4)
+  expect memory == List.filled(24, u8(9))
+}
+
+test "append pads the buffer, and then builds the same bytes as build" {
+  classes = diamond()
+  var appended: List<u8> = [7], built = List.filled(56, u8(0))
+  expect classes.tables.append(edit appended, id(classes, "D")) == 8
+  built[0] = 7
+  classes.tables.build(edit built, 8, id(classes, "D"))
+  expect appended == built
+}
+
+test "one upcast finds a shared base wherever each object has it" {
+  pointer_size = each(4, 8)
+  classes = diamond(Options { pointer_size })
+  tables = classes.tables
+  (a, c, d) = (id(classes, "A"), id(classes, "C"), id(classes, "D"))
+
+  var memory = List<u8>()
+  lone = tables.append(edit memory, c)
+  object = tables.append(edit memory, d)
+  inner = tables.upcast(memory, object, classes.upcast(d, c))
+
+  to_a = classes.upcast(c, a)
+  distances = (tables.upcast(memory, lone, to_a) - lone, tables.upcast(memory, inner, to_a) - inner)
+  expect distances == if pointer_size == 4 { (8, 12) } else { (16, 16) }
+}
+
+test "a shared field that's written by one path is read by the other" {
+  classes = diamond()
+  tables = classes.tables
+  (b, c, d) = (id(classes, "B"), id(classes, "C"), id(classes, "D"))
+
+  var memory = List<u8>()
+  object = tables.append(edit memory, d)
+  as_b = tables.upcast(memory, object, classes.upcast(d, b))
+  as_c = tables.upcast(memory, object, classes.upcast(d, c))
+  memory.store_le32(tables.field(memory, as_b, classes.field(b, "a")), 1234)
+  expect memory.le32(tables.field(memory, as_c, classes.field(c, "a"))) == 1234
+}
+
+test "an address that isn't a part of the right class is refused" {
+  classes = diamond()
+  tables = classes.tables
+  (b, c, d) = (id(classes, "B"), id(classes, "C"), id(classes, "D"))
+
+  var memory = List<u8>()
+  _ = tables.append(edit memory, d)
+  expect tables.table_at(memory, 16, c).object == d
+  expect tables.table_at(memory, 16, b) fails :not_a_part(16)
+  expect tables.table_at(memory, 16, d) fails :not_a_part(16)
+  expect tables.table_at(memory, 8, b) fails :not_a_part(8)
+  expect tables.table_at(memory, each(-1, 41, Int.max_value()), b) fails :out_of_bounds(_)
+
+  // The rest of the object has been cut off, at one end or the other.
+  expect tables.table_at(memory[..47], 0, d) fails :out_of_bounds(0)
+  expect tables.table_at(memory[8..], 8, c) fails :out_of_bounds(8)
+
+  memory[4] = 1
+  expect tables.table_at(memory, 0, d) fails :not_a_part(0)
+}
