@@ -23,7 +23,7 @@ internal fn upcast(layouts: Layouts, from: ClassId, to: ClassId) -> Upcast fails
   match layouts.classes[from].copies(to) {
     [] => fail Refusal { reason: :not_a_base, class: from.name, name: to.name }
     [only] => upcast_to_part(layouts, from, only.part)
-    copies => fail ambiguity(layouts, :ambiguous_cast, from, to.name, copies.map(each => each.part))
+    else => fail ambiguous_cast(layouts, from, to)
   }
 }
 
@@ -89,6 +89,11 @@ internal fn keep_most_derived(layouts: Layouts, layout: Layout, edit candidates:
 
 fn is_hidden(shared_base: ClassId?, hidden_bases: Set<ClassId>) -> Bool {
   shared_base is some(base) and hidden_bases.has(base)
+}
+
+internal fn ambiguous_cast(layouts: Layouts, class: ClassId, to: ClassId) -> Refusal {
+  parts = layouts.classes[class].copies(to).map(entry => entry.part)
+  ambiguity(layouts, :ambiguous_cast, class, to.name, parts)
 }
 
 internal fn ambiguity(

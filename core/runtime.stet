@@ -4,8 +4,9 @@
 // Nothing here knows an object's class except from its bytes. Those may hold anything, so each
 // table pointer is checked as it's read.
 
-import ./layout { ClassId, Layout, Layouts }
+import ./layout { ClassId, Entry, Layout, Layouts }
 import ./lookup { FieldAccess, Upcast }
+import ./refusal { Refusal }
 import ./table { Table }
 
 // All that's needed at run time: each class's layout, as its type information, and its tables.
@@ -92,6 +93,39 @@ pub fn Tables.upcast(self, memory: [u8], at: Int, upcast: Upcast) -> Int fails B
 // Given the address of a part, returns that of one of its fields.
 pub fn Tables.field(self, memory: [u8], at: Int, access: FieldAccess) -> Int fails BadAddress {
   @upcast(memory, at, access.upcast) + access.offset
+}
+
+// Casts up, down or across. Given the address of a `from` part, returns that of the `to` part of
+// the same object, or none if it has no such part.
+//
+// If the object has several, the answer is the one that this part inherits from, or the one that
+// inherits from this part. If that doesn't single one out, the cast is refused.
+pub fn Tables.cast(self, memory: [u8], at: Int, from: ClassId, to: ClassId) -> Int?
+    fails BadAddress | Refusal {
+  table = @table_at(memory, at, from)
+  object = @layouts.classes[table.object]
+  match object.copies(to) {
+    [] => none
+    [only] => at - table.offset + object.parts[only.part].offset
+    copies => at + @distance_to_copy(table, from, to, copies)
+  }
+}
+
+fn Tables.distance_to_copy(self, table: Table, from: ClassId, to: ClassId, copies: [Entry]) -> Int {
+  if not @layouts.classes[from].copies(to).is_empty() {
+    return distance(table, lookup.upcast(@layouts, from, to))
+  }
+
+  // Copies never overlap, so only the last one that starts by here can have this part in its body.
+  // If the part is in a shared base instead, every copy inherits from it, or none does.
+  parts = @layouts.classes[table.object].parts
+  started = copies.partition_point(entry => parts[entry.part].offset <= table.offset)
+  if copies[..started].last() is some(entry) {
+    offset_in_body = table.offset - parts[entry.part].offset
+    if offset_in_body < @layouts.classes[to].body.size { return -offset_in_body }
+  }
+
+  fail lookup.ambiguous_cast(@layouts, table.object, to)
 }
 
 inline fn distance(table: Table, upcast: Upcast) -> Int {

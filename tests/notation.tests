@@ -1,7 +1,7 @@
 // A short way to write hierarchies in tests. Each class is "Name: parents | members", where a
 // shared parent is "*Name", and a field is "name=size" and is aligned to its size.
 
-import objectlayout { Class, ClassId, Field, Hierarchy, Options, Parent, Refusal }
+import objectlayout { Class, ClassId, Field, Hierarchy, Options, Parent }
 
 pub fn hierarchy(declarations: [Str], options: Options = Options {}) -> Hierarchy {
   var classes = Hierarchy.new(options)
@@ -38,7 +38,7 @@ pub fn parts(classes: Hierarchy, name: Str) -> Text {
 }
 
 // Returns the message that an action is refused with.
-pub fn refusal<T>(action: fn() -> T fails Refusal) -> Text {
+pub fn refusal<T, E: Shown>(action: fn() -> T fails E) -> Text {
   _ = action() catch e { return "{e}" }
   "not refused"
 }
