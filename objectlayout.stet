@@ -8,6 +8,7 @@ import ./core/declaration
 import ./core/hierarchy
 import ./core/layout
 import ./core/lookup
+import ./core/method
 import ./core/refusal
 import ./core/runtime
 import ./core/table
@@ -30,8 +31,14 @@ pub type SharedBase = layout.SharedBase
 pub type PlacedField = layout.PlacedField
 
 pub type Table = table.Table
+pub type Slot = table.Slot
+pub type MethodId = method.MethodId
+pub type Method = method.Method
+
 pub type Upcast = lookup.Upcast
 pub type FieldAccess = lookup.FieldAccess
+pub type Call = method.Call
+pub type Target = runtime.Target
 
 pub type Refusal = refusal.Refusal
 pub type InheritancePath = refusal.InheritancePath

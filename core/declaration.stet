@@ -18,7 +18,14 @@ pub data Field { name: Text, size: Int, align: Int }
 // A shared parent appears once in an object, however many of its classes inherit from it.
 pub data Parent { class: ClassId, is_shared: Bool = false }
 
-pub data Class { name: Text, parents: List<Parent> = [], fields: List<Field> = [] }
+pub data Class {
+  name: Text,
+  parents: List<Parent> = [],
+  fields: List<Field> = [],
+  // Each overrides every inherited method of the same name. For overloads, put the signature in the
+  // name.
+  methods: List<Text> = [],
+}
 
 // An offset has to fit in a signed pointer on the target, and an object in a Stet buffer.
 internal fn Options.max_object_size(self) -> Size {

@@ -3,27 +3,40 @@
 import ./declaration { Class, Options }
 import ./layout { ClassId, Layout, Layouts }
 import ./lookup { FieldAccess, Upcast }
+import ./method { Call, Method, MethodId, Methods }
+import ./overrides
 import ./refusal { Refusal }
 import ./runtime { Tables }
 import ./table
 
 // The classes of one program. Use a ClassId only with the Hierarchy that it came from.
-pub type Hierarchy { pub readonly tables: Tables, ids: Map<Text, ClassId> = Map() }
+pub type Hierarchy { pub readonly tables: Tables, methods: Methods, ids: Map<Text, ClassId> }
 
 pub fn Hierarchy.new(options: Options = Options {}) -> Hierarchy {
-  Hierarchy { tables: Tables.new(Layouts.new(options)) }
+  Hierarchy { tables: Tables.new(Layouts.new(options)), methods: Methods.new(), ids: Map() }
 }
 
-// Lays out a class. Nothing about the classes that were added before it changes.
+// Lays out a class and makes its tables. Nothing about the classes that were added before it
+// changes.
 pub fn Hierarchy.add(edit self, class: Class) -> ClassId fails Refusal {
   claim if fails { identical(self, old self) }
 
   if @ids.has(class.name) { fail Refusal { reason: :duplicate_class, class: class.name } }
   id = @tables.layouts.next_id()
   new_layout = @tables.layouts.lay_out(class)
-  new_tables = table.tables_for(@tables.layouts, new_layout, @tables.next_number())
+  primary_slots = if new_layout.primary is some(parent) {
+    @tables.of(parent)[0].slots[..]
+  } else {
+    []
+  }
+
+  new_methods = @methods.declare(class, id, primary_slots)
+
+  var new_tables = table.tables_for(@tables.layouts, new_layout, @tables.next_number())
+  overrides.fill_slots(edit new_tables, class, new_layout, new_methods, @tables, @methods)
 
   @tables.add_class(new_layout, new_tables)
+  @methods.add_class(new_methods)
   @ids[class.name] = id
   id
 }
@@ -31,6 +44,8 @@ pub fn Hierarchy.add(edit self, class: Class) -> ClassId fails Refusal {
 pub fn Hierarchy.find(self, name: Str) -> ClassId? { @ids.get(name) }
 
 pub fn Hierarchy.layout(self, class: ClassId) -> read Layout { @tables.layouts.classes[class] }
+
+pub fn Hierarchy.method(self, id: MethodId) -> read Method { @methods.all[id] }
 
 // Says how to cast a class to itself or to one of its bases, which it must have exactly one of.
 pub fn Hierarchy.upcast(self, from: ClassId, to: ClassId) -> Upcast fails Refusal {
@@ -41,4 +56,9 @@ pub fn Hierarchy.upcast(self, from: ClassId, to: ClassId) -> Upcast fails Refusa
 // same name in its bases.
 pub fn Hierarchy.field(self, class: ClassId, name: Str) -> FieldAccess fails Refusal {
   lookup.field(@tables.layouts, class, name)
+}
+
+// Says how to call a method that a class declares or inherits.
+pub fn Hierarchy.call(self, class: ClassId, name: Str) -> Call fails Refusal {
+  @methods.call(@tables.layouts, class, name)
 }

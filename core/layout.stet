@@ -8,7 +8,7 @@
 // depth-first walk of the parents first meets them.
 
 import ./declaration { Class, Field, Options, Parent }
-import ./refusal { InheritancePath, Refusal }
+import ./refusal { InheritancePath, Reason, Refusal }
 import ./space { Space }
 
 // Classes are numbered from 0, in the order that they were added.
@@ -114,8 +114,18 @@ internal fn Layout.copies(self, class: ClassId) -> [Entry] {
   rest[..rest.partition_point(entry => entry.class == class)]
 }
 
-// The layout's own class needn't have been added yet.
-internal fn Layouts.path_to(self, layout: Layout, part: u32) -> InheritancePath {
+// Names the paths to some parts that compete. The layout's own class needn't have been added yet.
+internal fn Layouts.conflict(
+  self,
+  layout: Layout,
+  reason: Reason,
+  name: Str,
+  parts: [u32],
+) -> Refusal {
+  Refusal { reason, class: layout.name, name, paths: parts.map(part => @path_to(layout, part)) }
+}
+
+fn Layouts.path_to(self, layout: Layout, part: u32) -> InheritancePath {
   var path = List<Text>(), at = part
   while layout.parts[at].child is some(child) {
     path.push(@classes[layout.parts[at].class].name)
@@ -141,8 +151,7 @@ fn Layouts.check_shared_once(self, layout: Layout) {
   for base, _ in layout.shared_bases {
     copies = layout.copies(base)
     if copies.size > 1 {
-      paths = copies.map(entry => @path_to(layout, entry.part))
-      fail Refusal { reason: :partly_shared, class: layout.name, name: base.name, paths }
+      fail @conflict(layout, :partly_shared, base.name, copies.map(entry => entry.part))
     }
   }
 }

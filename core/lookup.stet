@@ -1,7 +1,7 @@
 // Works out, at compile time, how to get from a class to one of its bases or fields.
 
 import ./layout { ClassId, Layout, Layouts }
-import ./refusal { Reason, Refusal }
+import ./refusal { Refusal }
 
 // How to turn the address of a `from` part into that of its `to` part, in any object. If there's a
 // `shared_slot`, add the shared offset that the part's table has in that slot. Then add `offset`.
@@ -35,7 +35,7 @@ internal fn field(layouts: Layouts, class: ClassId, name: Str) -> FieldAccess fa
       placed = to_owner.to.fields[name]
       FieldAccess { upcast: to_owner, offset: placed.offset, size: placed.size }
     }
-    parts => fail ambiguity(layouts, :ambiguous_field, class, name, parts)
+    parts => fail layouts.conflict(layouts.classes[class], :ambiguous_field, name, parts)
   }
 }
 
@@ -92,22 +92,6 @@ fn is_hidden(shared_base: ClassId?, hidden_bases: Set<ClassId>) -> Bool {
 }
 
 internal fn ambiguous_cast(layouts: Layouts, class: ClassId, to: ClassId) -> Refusal {
-  parts = layouts.classes[class].copies(to).map(entry => entry.part)
-  ambiguity(layouts, :ambiguous_cast, class, to.name, parts)
-}
-
-internal fn ambiguity(
-  layouts: Layouts,
-  reason: Reason,
-  class: ClassId,
-  name: Str,
-  parts: [u32],
-) -> Refusal {
   layout = layouts.classes[class]
-  Refusal {
-    reason,
-    class: layout.name,
-    name,
-    paths: parts.map(part => layouts.path_to(layout, part)),
-  }
+  layouts.conflict(layout, :ambiguous_cast, to.name, layout.copies(to).map(entry => entry.part))
 }

@@ -6,6 +6,7 @@
 
 import ./layout { ClassId, Entry, Layout, Layouts }
 import ./lookup { FieldAccess, Upcast }
+import ./method { Call, MethodId }
 import ./refusal { Refusal }
 import ./table { Table }
 
@@ -16,6 +17,9 @@ pub type Tables {
   // The tables of class n are `all[starts[n]..starts[n + 1]]`.
   starts: List<u32> = [0],
 }
+
+// The method that a call runs, and the address to pass it, which is a part of that method's class.
+pub data Target { method: MethodId, at: Int }
 
 pub type BadAddress = out_of_bounds(Int) | misaligned(Int) | not_a_part(Int)
 
@@ -93,6 +97,15 @@ pub fn Tables.upcast(self, memory: [u8], at: Int, upcast: Upcast) -> Int fails B
 // Given the address of a part, returns that of one of its fields.
 pub fn Tables.field(self, memory: [u8], at: Int, access: FieldAccess) -> Int fails BadAddress {
   @upcast(memory, at, access.upcast) + access.offset
+}
+
+// Given the address of a part, finds what a call on it runs.
+pub fn Tables.dispatch(self, memory: [u8], at: Int, call: Call) -> Target fails BadAddress {
+  table = @table_at(memory, at, call.upcast.from)
+  base = at + distance(table, call.upcast)
+  base_table = if base == at { table } else { @table_at(memory, base, call.upcast.to) }
+  slot = base_table.slots[call.slot]
+  Target { method: slot.method, at: base + slot.adjustment }
 }
 
 // Casts up, down or across. Given the address of a `from` part, returns that of the `to` part of

@@ -1,6 +1,7 @@
 // Makes the tables that a class's objects point to.
 
 import ./layout { ClassId, Layout, Layouts }
+import ./method { MethodId }
 
 // An object has a table pointer wherever a part begins, and each has its own table.
 pub data Table {
@@ -15,9 +16,14 @@ pub data Table {
   classes: List<ClassId>,
   // How far it is from the pointer to each shared base of those classes.
   shared_offsets: List<Int>,
+  // A slot for each method name that those classes declare.
+  slots: List<Slot>,
 }
 
-// Returns the tables of a class that hasn't been added yet, by offset.
+// The method to run, and what to add to the table pointer's address to get that method's own part.
+pub data Slot { method: MethodId, adjustment: Int }
+
+// Returns the tables of a class that hasn't been added yet, by offset, with no slots so far.
 internal fn tables_for(layouts: Layouts, layout: Layout, first_number: u32) -> List<Table> {
   var tables = List<Table>(), at = 0
   while at < layout.parts.size {
@@ -39,6 +45,7 @@ internal fn tables_for(layouts: Layouts, layout: Layout, first_number: u32) -> L
         depth => layout.parts[at + owner.depth - depth].class,
       ),
       shared_offsets,
+      slots: [],
     })
 
     at += owner.depth + 1

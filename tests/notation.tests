@@ -1,5 +1,6 @@
-// A short way to write hierarchies in tests. Each class is "Name: parents | members", where a
-// shared parent is "*Name", and a field is "name=size" and is aligned to its size.
+// A short way to write hierarchies in tests. Each class is "Name: parents | members". A shared
+// parent is "*Name", a field is "name=size" and is aligned to its size, and any other member is a
+// method.
 
 import objectlayout { Class, ClassId, Field, Hierarchy, Options, Parent }
 
@@ -20,8 +21,10 @@ pub fn parse(classes: Hierarchy, declaration: Str) -> Class {
 
   for word in (members else "").words() {
     (member, digits) = word.cut('=')
-    size = digits?.to_int() else panic("a field has a size")
-    class.fields.push(Field { name: member, size, align: size })
+    match digits?.to_int() {
+      some(size) => class.fields.push(Field { name: member, size, align: size })
+      none => class.methods.push(member)
+    }
   }
 
   class

@@ -1,0 +1,72 @@
+import objectlayout { Hierarchy, Refusal }
+import ./notation { hierarchy, id, parse, refusal }
+
+// Builds an object, casts it to each class of the route in turn, and calls f. Returns the class
+// whose f runs, and the offset that it's passed.
+fn run_f(classes: Hierarchy, route: Str) -> Text {
+  stops = route.words().map(name => id(classes, name))
+  var memory = List<u8>()
+  var at = classes.tables.append(edit memory, stops[0])
+  for step in 1..stops.size {
+    at = classes.tables.upcast(memory, at, classes.upcast(stops[step - 1], stops[step]))
+  }
+
+  target = classes.tables.dispatch(memory, at, classes.call(stops[stops.size - 1], "f"))
+  "{classes.layout(classes.method(target.method).class).name}@{target.at}"
+}
+
+test "an override takes its primary parent's slot, and adjusts the address in other tables" {
+  classes = hierarchy(["A | e f", "B | g h", "C: A B | h new f"])
+  slots = classes.tables.of(id(classes, "C")).map(
+    table => table.slots
+      .map(slot => {
+        method = classes.method(slot.method)
+        "{classes.layout(method.class).name}.{method.name} {slot.adjustment}"
+      })
+      .join(", ")
+  )
+
+  expect slots == ["A.e 0, C.f 0, C.h 0, C.new 0", "B.g 0, C.h -8"]
+}
+
+test "an override on one side of a shared diamond is seen from the other" {
+  classes = hierarchy(["A | f", "B: *A", "C: *A | f", "D: B C"])
+  expect run_f(classes, each("D", "D A", "D B", "D C")) == "C@8"
+  expect run_f(classes, "B") == "A@8"
+}
+
+test "two overrides of a shared base's method are refused, until the child has its own" {
+  var classes = hierarchy(["A | f", "B: *A | f", "C: *A | f", "E: C"])
+  expect refusal(() => classes.add(parse(classes, "D: B E | g")))
+    == "D inherits competing overrides of f: D -> B; D -> E -> C"
+
+  _ = classes.add(parse(classes, "D: B E | f"))
+  expect run_f(classes, each("D", "D A", "D B", "D C")) == "D@0"
+}
+
+test "two copies of one override compete, since they would get different addresses" {
+  expect refusal(() => hierarchy(["A | f", "B: *A | f", "L: B", "R: B", "D: L R"]))
+    == "D inherits competing overrides of f: D -> L -> B; D -> R -> B"
+}
+
+test "an override doesn't compete with one that it inherits from" {
+  classes = hierarchy(["A | f", "B: *A | f", "C: *B | f", "D: *A *B *C"])
+  expect run_f(classes, each("D", "D A", "D B")) == "C@24"
+}
+
+test "each copy of a repeated base has its own override, so a call has to choose one" {
+  classes = hierarchy(["A | f", "B: A | f", "C: A | f", "D: B C"])
+  expect run_f(classes, "D B A") == "B@0" and run_f(classes, "D C A") == "C@8"
+  expect refusal(() => run_f(classes, "D")) == "the method f is ambiguous in D: D -> B; D -> C"
+}
+
+test "a sibling's method of the same name isn't an override" {
+  classes = hierarchy(["A | f", "V", "B: *V | f", "D: *A B"])
+  expect run_f(classes, "D A") == "A@8" and run_f(classes, "D B") == "B@0"
+}
+
+test "a method has to exist, and is declared once" {
+  classes = hierarchy(["A", each("B", "B | f")])
+  expect refusal(() => run_f(classes, "A")) == "A has no method f"
+  expect hierarchy(["A | f g f"]) fails Refusal { reason: :duplicate_method, name: "f", .. }
+}
