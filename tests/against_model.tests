@@ -1,0 +1,218 @@
+// Tries every cast, call and field on every part of every class, and compares each with the model.
+
+import objectlayout { Class, ClassId, Hierarchy, Options, Parent, Reason, Refusal }
+import random
+import ./model { Model, Piece, whole }
+import ./samples { field_names, method_names, random_class }
+
+test "tangled hierarchies agree with the model" (seed: Int) {
+  var rng = random.new(seed)
+  var pair = Pair.new(Options { pointer_size: 4 << rng.below(2) })
+  for n in 0..12 { pair.add(random_class(edit rng, "C{n}", pair.ids)) }
+  pair.check_objects()
+}
+
+test "every hierarchy of four classes agrees with the model" {
+  set_time_limit(120s)
+
+  // A digit for each pair of classes says that the later one doesn't inherit, inherits or shares.
+  for links in 0..3.pow(6) {
+    for has_f in 0..16 {
+      var pair = Pair.new(Options {}), digits = links
+      for n in 0..4 {
+        var class = Class { name: "C{n}", methods: if (has_f >> n) % 2 == 1 { ["f"] } else { [] } }
+        for parent in pair.ids {
+          if digits % 3 > 0 {
+            class.parents.push(Parent { class: parent, is_shared: digits % 3 == 2 })
+          }
+
+          digits /= 3
+        }
+
+        pair.add(class)
+      }
+
+      pair.check_object(pair.ids[pair.ids.size - 1])
+    }
+  }
+}
+
+// The same classes, in the package and in the model.
+type Pair { real: Hierarchy, model: Model = Model {}, ids: List<ClassId> = [], pointer_size: Int }
+
+// An object in a buffer, and the address of each of its pieces.
+type Built { memory: List<u8>, object: Piece, addresses: Map<Piece, Int> }
+
+fn Pair.new(options: Options) -> Pair {
+  Pair { real: Hierarchy.new(options), pointer_size: options.pointer_size }
+}
+
+fn Pair.add(edit self, class: Class) {
+  object = whole(@ids.size)
+  @model.classes.push(class)
+
+  var faults = List<(Reason, Text, List<Piece>)>()
+  for base in @model.shared_classes(object) {
+    faults.push((:partly_shared, @model.classes[base].name, @model.copies(object, base)))
+  }
+
+  for piece in @model.within(object) {
+    for name in @model.classes[piece.class()].methods {
+      faults.push((:competing_overrides, name, @model.overriders(object, piece, name)))
+    }
+  }
+
+  faults.retain(((_, _, rivals)) => rivals.size > 1)
+  id = @real.add(class) catch refusal {
+    expect faults.any(((reason, name, rivals)) => {
+      refusal.name == name and @names_rivals(refusal, reason, object, rivals)
+    })
+
+    _ = @model.classes.pop()
+    return
+  }
+
+  expect faults.is_empty()
+  @ids.push(id)
+}
+
+// Whether a refusal has the right reason, and one path from `start` to each rival.
+fn Pair.names_rivals(
+  self,
+  refusal: Refusal,
+  reason: Reason,
+  start: Piece,
+  rivals: [Piece],
+) -> Bool {
+  ends = refusal.paths.map(path => @model.walk(start, path))
+  refusal.reason == reason and ends.size == rivals.size and rivals.all(rival => ends.has(rival))
+}
+
+fn Pair.check_objects(self) {
+  for id in @ids { @check_object(id) }
+}
+
+fn Pair.check_object(self, class: ClassId) {
+  built = @build(class)
+  @check_nothing_overlaps(built)
+  for piece, at in built.addresses {
+    for to in @ids {
+      @check_upcast(built, piece, at, to)
+      @check_cast(built, piece, at, to)
+    }
+
+    for name in method_names { @check_call(built, piece, at, name) }
+    for name in field_names { @check_field(built, piece, at, name) }
+  }
+}
+
+// Builds an object, and checks that its parts are the model's pieces, once each.
+fn Pair.build(self, class: ClassId) -> Built {
+  var memory: List<u8> = [0xff]
+  start = @real.tables.append(edit memory, class)
+  object = whole(Int(class))
+
+  layout = @real.layout(class)
+  var addresses = Map<Piece, Int>()
+  for part in layout.parts {
+    var path: List<Text> = [@real.layout(part.class).name], child = part.child
+    while child is some(at) {
+      path.insert(0, @real.layout(layout.parts[at].class).name)
+      child = layout.parts[at].child
+    }
+
+    addresses[@model.walk(object, path) else panic("{path} isn't a path")] = start + part.offset
+  }
+
+  expect addresses.size == layout.parts.size and addresses.size == @model.within(object).size
+  for base in @model.shared_classes(object) {
+    expect layout.parts.count(part => Int(part.class) == base) == 1
+  }
+
+  expect memory.size == start + layout.size and layout.size % layout.align == 0
+  Built { memory, object, addresses }
+}
+
+fn Pair.check_nothing_overlaps(self, built: Built) {
+  var spans = Set.of(built.addresses.values()).keys().map(at => (at, @pointer_size, @pointer_size))
+  for piece, at in built.addresses {
+    for field in @model.classes[piece.class()].fields {
+      access = @real.field(@ids[piece.class()], field.name)
+      expect access.size == field.size
+      spans.push((@real.tables.field(built.memory, at, access), field.size, field.align))
+    }
+  }
+
+  var end = built.addresses[built.object]
+  for (at, size, align) in spans.sorted() {
+    expect at >= end and at % align == 0
+    expect @real.layout(@ids[built.object.class()]).align % align == 0
+    end = at + size
+  }
+
+  expect end <= built.memory.size
+}
+
+fn Pair.check_upcast(self, built: Built, piece: Piece, at: Int, to: ClassId) {
+  from = @ids[piece.class()]
+  upcast = @real.upcast(from, to) catch refusal {
+    alone = whole(piece.class())
+    rivals = @model.copies(alone, Int(to))
+    reason: Reason = if rivals.is_empty() { :not_a_base } else { :ambiguous_cast }
+    expect rivals.size != 1 and @names_rivals(refusal, reason, alone, rivals)
+    return
+  }
+
+  [base] = @model.copies(piece, Int(to)) else panic("this upcast should have been refused")
+  base_at = @real.tables.upcast(built.memory, at, upcast)
+  expect base_at == built.addresses[base]
+
+  // The way back is only refused if another part of the same class leads to the same base.
+  twins = @model.copies(built.object, piece.class()).count(twin => @model.within(twin).has(base))
+  if twins == 1 {
+    expect @real.tables.cast(built.memory, base_at, to, from) == at
+  } else {
+    expect @real.tables.cast(built.memory, base_at, to, from) fails Refusal { .. }
+  }
+}
+
+fn Pair.check_cast(self, built: Built, piece: Piece, at: Int, to: ClassId) {
+  answers = @model.cast(built.object, piece, Int(to))
+  found = @real.tables.cast(built.memory, at, @ids[piece.class()], to) catch Refusal(refusal) {
+    is_upward = not @model.copies(piece, Int(to)).is_empty()
+    start = if is_upward { piece } else { built.object }
+    expect answers.size > 1 and @names_rivals(refusal, :ambiguous_cast, start, answers)
+    return
+  }
+
+  expect answers.size <= 1 and found == answers.first().map(answer => built.addresses[answer])
+}
+
+fn Pair.check_call(self, built: Built, piece: Piece, at: Int, name: Str) {
+  meanings = @model.methods_named(piece, name)
+  call = @real.call(@ids[piece.class()], name) catch refusal {
+    reason: Reason = if meanings.is_empty() { :no_such_method } else { :ambiguous_method }
+    expect meanings.size != 1 and @names_rivals(refusal, reason, piece, meanings)
+    return
+  }
+
+  [meant] = meanings else panic("this call should have been refused")
+  [overrider] = @model.overriders(built.object, meant, name) else panic("overrides compete")
+  target = @real.tables.dispatch(built.memory, at, call)
+  method = @real.method(target.method)
+  expect method.name == name and Int(method.class) == overrider.class()
+  expect target.at == built.addresses[overrider]
+}
+
+fn Pair.check_field(self, built: Built, piece: Piece, at: Int, name: Str) {
+  meanings = @model.fields_named(piece, name)
+  access = @real.field(@ids[piece.class()], name) catch refusal {
+    reason: Reason = if meanings.is_empty() { :no_such_field } else { :ambiguous_field }
+    expect meanings.size != 1 and @names_rivals(refusal, reason, piece, meanings)
+    return
+  }
+
+  [owner] = meanings else panic("this field should have been refused")
+  offset = @real.layout(@ids[owner.class()]).fields[name].offset
+  expect @real.tables.field(built.memory, at, access) == built.addresses[owner] + offset
+}
