@@ -108,9 +108,13 @@ internal fn Layouts.lay_out(self, class: Class) -> Layout fails Refusal {
 }
 
 // Finds the parts of an object that are of the given class, by offset.
-internal fn Layout.copies(self, class: ClassId) -> [Entry] {
+internal inline fn Layout.copies(self, class: ClassId) -> [Entry] {
   start = @directory.partition_point(entry => entry.class < class)
   rest = @directory[start..]
+
+  // Few classes are repeated, so the second search is seldom needed.
+  if rest.is_empty() or rest[0].class != class { return [] }
+  if rest.size == 1 or rest[1].class != class { return rest[..1] }
   rest[..rest.partition_point(entry => entry.class == class)]
 }
 
