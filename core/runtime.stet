@@ -50,6 +50,13 @@ pub fn Tables.of(self, class: ClassId) -> [Table] {
 
 // Builds an object at an address, with zeros in its fields and padding.
 pub fn Tables.build(self, edit memory: [u8], at: Int, class: ClassId) fails BadAddress {
+  spec size = @layouts.classes[class].size
+
+  claim if fails { memory == old memory } else { 0 <= at and at + size <= memory.size }
+  claim every other in 0..memory.size {
+    at <= other < at + size or memory[other] == (old memory)[other]
+  }
+
   layout = @layouts.classes[class]
   if not 0 <= at <= memory.size - layout.size { fail :out_of_bounds(at) }
   if at & (layout.align - 1) != 0 { fail :misaligned(at) }
@@ -63,6 +70,9 @@ pub fn Tables.build(self, edit memory: [u8], at: Int, class: ClassId) fails BadA
 
 // Builds an object at the first aligned address after the buffer's end, and returns that address.
 pub fn Tables.append(self, edit memory: List<u8>, class: ClassId) -> Int {
+  claim result >= old memory.size and memory.size == result + @layouts.classes[class].size
+  claim every other in 0..old memory.size { memory[other] == (old memory)[other] }
+
   layout = @layouts.classes[class]
   at = memory.size.round_up(layout.align)
   memory.grow_to(at + layout.size, 0)
@@ -75,6 +85,10 @@ pub fn Tables.append(self, edit memory: List<u8>, class: ClassId) -> Int {
 pub inline fn Tables.table_at(self, memory: [u8], at: Int, class: ClassId) -> read Table
     fails BadAddress {
   from self
+
+  claim if succeeds {
+    result.classes.has(class) and 0 <= at - result.offset <= memory.size - result.object_size
+  }
 
   pointer = if @layouts.options.pointer_size == 8 {
     memory.le64(at) else fail :out_of_bounds(at)
