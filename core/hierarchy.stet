@@ -2,6 +2,7 @@
 
 import ./declaration { Class, Options }
 import ./layout { ClassId, Layout, Layouts }
+import ./listing
 import ./lookup { FieldAccess, Upcast }
 import ./method { Call, Method, MethodId, Methods }
 import ./overrides
@@ -61,4 +62,9 @@ pub fn Hierarchy.field(self, class: ClassId, name: Str) -> FieldAccess fails Ref
 // Says how to call a method that a class declares or inherits.
 pub fn Hierarchy.call(self, class: ClassId, name: Str) -> Call fails Refusal {
   @methods.call(@tables.layouts, class, name)
+}
+
+// Lists what's at each offset of a class's objects, and what's in their tables.
+pub fn Hierarchy.describe(self, class: ClassId) -> Text {
+  listing.describe(@tables, @methods, class)
 }
