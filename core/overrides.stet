@@ -6,15 +6,20 @@
 // from the rest.
 
 import ./declaration { Class }
-import ./layout { ClassId, Layout, Layouts, Part }
+import ./layout { ClassId, Layout, Layouts }
 import ./lookup
 import ./method { Methods, NewMethods, Selector }
 import ./refusal { Refusal }
 import ./runtime { Tables }
 import ./table { Slot, Table }
 
-// For each method, positions in the new class's `parts`.
-type Overriders = Map<Selector, List<u32>>
+// The parts of a new class that could override a shared base's method, as positions in its `parts`.
+type Overriders {
+  // For each method, the most derived of them that declare it.
+  declarers: Map<Selector, List<u32>> = Map(),
+  // For each shared base, those that inherit from it.
+  heirs: Map<ClassId, List<u32>> = Map(),
+}
 
 internal fn fill_slots(
   edit new_tables: [Table],
@@ -24,7 +29,7 @@ internal fn fill_slots(
   tables: Tables,
   methods: Methods,
 ) fails Refusal {
-  overriders = overriders_of_shared_bases(tables.layouts, methods, layout)
+  overriders = Overriders.new(tables.layouts, methods, layout)
 
   // The new tables are in the same order as the bodies that they're for.
   var next = if layout.primary is none { 1 } else { 0 }
@@ -39,8 +44,13 @@ internal fn fill_slots(
         method = methods.all[slot.method]
         if own.ids.get(method.selector) is some(id) {
           slot = Slot { method: id, adjustment: -table.offset }
-        } else if is_shared and overriders.get(method.selector) is some(candidates) {
-          part = sole_overrider(tables.layouts, layout, base, method.name, candidates) else continue
+        } else if is_shared {
+          rivals = overriders.of(base, method.selector)
+          if rivals.size > 1 {
+            fail tables.layouts.conflict(layout, :competing_overrides, method.name, rivals)
+          }
+
+          part = layout.parts[rivals.first() else continue]
           id = methods.declared[part.class][method.selector]
           slot = Slot { method: id, adjustment: part.offset - table.offset }
         }
@@ -68,34 +78,34 @@ fn body_tables(tables: Tables, class: ClassId) -> [Table] {
   all[..all.partition_point(table => table.offset < tables.layouts.classes[class].body.size)]
 }
 
-// Finds the most derived parts that declare each method, among those that have a shared base.
-fn overriders_of_shared_bases(layouts: Layouts, methods: Methods, layout: Layout) -> Overriders {
-  var overriders: Overriders = Map()
-  if layout.shared_bases.is_empty() { return overriders }
+// This leaves out the new class itself, whose own methods win wherever it has them.
+fn Overriders.new(layouts: Layouts, methods: Methods, layout: Layout) -> Overriders {
+  var found = Overriders {}
+  if layout.shared_bases.is_empty() { return found }
 
   for at in 1..layout.parts.size {
     class = layout.parts[at].class
-    if layouts.classes[class].shared_bases.is_empty() { continue }
-    for selector, _ in methods.declared[class] {
-      overriders.get_or_insert(selector, []).push(u32(at))
+    bases = layouts.classes[class].shared_bases
+    if bases.is_empty() { continue }
+    for base, _ in bases { found.heirs.get_or_insert(base, []).push(u32(at)) }
+    for selector, id in methods.declared[class] {
+      // The first method to have a name can't be overriding anything.
+      if u32(selector) != u32(id) { found.declarers.get_or_insert(selector, []).push(u32(at)) }
     }
   }
 
-  for _, edit parts in overriders { lookup.keep_most_derived(layouts, layout, edit parts) }
-  overriders
+  for _, edit parts in found.declarers { lookup.keep_most_derived(layouts, layout, edit parts) }
+  found
 }
 
-// Returns the candidate that inherits from a shared base, if there is one.
-fn sole_overrider(
-  layouts: Layouts,
-  layout: Layout,
-  base: ClassId,
-  name: Str,
-  candidates: [u32],
-) -> Part? {
-  match candidates.filter(at => layouts.classes[layout.parts[at].class].shared_bases.has(base)) {
-    [] => none
-    [only] => layout.parts[only]
-    rivals => fail layouts.conflict(layout, :competing_overrides, name, rivals)
-  }
+fn Overriders.of(self, base: ClassId, selector: Selector) -> List<u32> {
+  declarers = @declarers.get(selector) else return []
+  heirs = @heirs.get(base) else return []
+  in_both(declarers, heirs)
+}
+
+// Both lists are sorted. Either can be long, so this only walks the shorter.
+fn in_both(a: [u32], b: [u32]) -> List<u32> {
+  (short, long) = if a.size <= b.size { (a, b) } else { (b, a) }
+  short.filter(item => long.get(long.partition_point(other => other < item)) == item)
 }

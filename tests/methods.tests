@@ -65,6 +65,18 @@ test "a sibling's method of the same name isn't an override" {
   expect run_f(classes, "D A") == "A@8" and run_f(classes, "D B") == "B@0"
 }
 
+test "a call that was compiled earlier runs the override of a class that's added later" {
+  var classes = hierarchy(["A | f", "B: *A"]), memory = List<u8>()
+  call = classes.call(id(classes, "B"), "f")
+  _ = classes.add(parse(classes, "X: *A | x=8 f"))
+  d = classes.add(parse(classes, "D: X B"))
+
+  object = classes.tables.append(edit memory, d)
+  as_b = classes.tables.upcast(memory, object, classes.upcast(d, id(classes, "B")))
+  target = classes.tables.dispatch(memory, as_b, call)
+  expect classes.method(target.method).class == id(classes, "X") and target.at == object
+}
+
 test "a method has to exist, and is declared once" {
   classes = hierarchy(["A", each("B", "B | f")])
   expect refusal(() => run_f(classes, "A")) == "A has no method f"

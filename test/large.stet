@@ -1,0 +1,99 @@
+// Checks the answers for hierarchies that are far deeper, wider and more tangled than real ones.
+
+import objectlayout { Class, ClassId, Hierarchy, Parent }
+
+data WrongAnswer { what: Text }
+
+fn check(is_right: Bool, what: Str) {
+  if not is_right { fail WrongAnswer { what } }
+}
+
+fn deep_chain() {
+  var classes = Hierarchy.new(), memory = List<u8>()
+  root = classes.add(Class { name: "Root", methods: ["f"] })
+  var last = root
+  for n in 0..3_000 {
+    parents: List<Parent> = [Parent { class: last, is_shared: n == 0 }]
+    last = classes.add(Class { name: "C{n}", parents, methods: ["f", "m{n}"] })
+  }
+
+  object = classes.tables.append(edit memory, last)
+  base = classes.tables.upcast(memory, object, classes.upcast(last, root))
+  target = classes.tables.dispatch(memory, base, classes.call(root, "f"))
+  check(base == 8 and target.at == 0, "the chain's offsets")
+  check(classes.method(target.method).class == last, "the chain's last override")
+}
+
+// Every parent shares the root, and each has a shared base of its own that it overrides too.
+fn many_parents() {
+  var classes = Hierarchy.new(), memory = List<u8>(), parents = List<Parent>()
+  root = classes.add(Class { name: "Root" })
+  for n in 0..50_000 {
+    own = classes.add(Class { name: "V{n}", methods: ["f"] })
+    bases: List<Parent> = [
+      Parent { class: root, is_shared: true },
+      Parent { class: own, is_shared: true },
+    ]
+    parents.push(Parent {
+      class: classes.add(Class { name: "P{n}", parents: bases, methods: ["f"] }),
+    })
+  }
+
+  child = classes.add(Class { name: "Child", parents })
+  object = classes.tables.append(edit memory, child)
+  for n, parent in parents {
+    part = classes.tables.upcast(memory, object, classes.upcast(child, parent.class))
+    base = classes.tables.upcast(memory, part, classes.upcast(parent.class, root))
+    check(part == 8 * n and base == 8 * parents.size, "a parent's offsets")
+    check(
+      classes.tables.cast(memory, base, root, parent.class) == part,
+      "the cast back to a parent",
+    )
+
+    own = classes.find("V{n}") else panic("it was added above")
+    own_at = classes.tables.upcast(memory, part, classes.upcast(parent.class, own))
+    check(
+      classes.tables.dispatch(memory, own_at, classes.call(own, "f")).at == part,
+      "a parent's override",
+    )
+  }
+}
+
+fn stacked_diamonds() {
+  var classes = Hierarchy.new(), memory = List<u8>(), levels = List<ClassId>()
+  root = classes.add(Class { name: "Root", methods: ["f"] })
+  var top = root
+  for n in 0..16 {
+    left = classes.add(Class { name: "L{n}", parents: [Parent { class: top }] })
+    right = classes.add(Class { name: "R{n}", parents: [Parent { class: top }] })
+    top = classes.add(Class {
+      name: "D{n}",
+      parents: [Parent { class: left }, Parent { class: right }],
+    })
+
+    levels.push(top)
+  }
+
+  _ = classes.tables.append(edit memory, top)
+  for copy_number in 0..1 << 16 {
+    for n, level in levels {
+      start = 8 * (copy_number >> (n + 1) << (n + 1))
+      check(
+        classes.tables.cast(memory, 8 * copy_number, root, level) == start,
+        "a cast down a diamond",
+      )
+    }
+  }
+
+  _ = classes.call(top, "f") catch e {
+    return check(e.paths.size == 1 << 16, "a path to each copy")
+  }
+
+  fail WrongAnswer { what: "an ambiguous call" }
+}
+
+fn main() {
+  deep_chain()
+  many_parents()
+  stacked_diamonds()
+}
