@@ -13,3 +13,13 @@
 5. A call runs the most derived override, on that override's own part. If two overrides compete, it's refused with their paths named.
 6. What I compiled against a class works on that class's part of any object, including classes that are added later.
 7. A refusal changes nothing, and building an object touches no byte outside it.
+
+## Other rules
+- Fields and methods have separate names, so a field never hides a method.
+- A class may name a parent that it also inherits through another. Unless that's shared, it then has two copies, and a cast to it is ambiguous.
+- Listing a parent twice is refused, even as shared.
+- A field may have size 0, and its size needn't be a multiple of its alignment.
+- An object can be up to 2^31 - 1 bytes with 4-byte pointers, and 2^56 with 8-byte ones.
+- A refusal names one path to each competing part. Where several lead to one shared base, it's the first in declaration order.
+- A refused cast to a base names paths from the class that's cast. Any other names them from the whole object's class.
+- A ClassId or MethodId from another Hierarchy is the caller's bug. It panics, or means another class.

@@ -1,6 +1,8 @@
 // Object layout for a language with multiple inheritance.
 //
-// Add each class to a Hierarchy, and it says where the class's parents and fields sit.
+// Add each class to a Hierarchy, which gives its offsets, its tables and the steps for each cast
+// and call. The Hierarchy's Tables can then build objects in a byte buffer, and take those steps on
+// them.
 
 pub module
 
@@ -13,12 +15,11 @@ import ./core/refusal
 import ./core/runtime
 import ./core/table
 
-pub type PointerSize = declaration.PointerSize
-
 pub type Hierarchy = hierarchy.Hierarchy
 pub type Tables = runtime.Tables
 
 pub type Options = declaration.Options
+pub type PointerSize = declaration.PointerSize
 pub type Class = declaration.Class
 pub type Parent = declaration.Parent
 pub type Field = declaration.Field

@@ -12,7 +12,7 @@ test "tangled hierarchies agree with the model" (seed: Int) {
   pair.check_objects()
 }
 
-test "every hierarchy of four classes agrees with the model" {
+test "every choice of parents among four classes agrees with the model" {
   set_time_limit(120s)
 
   // A digit for each pair of classes says that the later one doesn't inherit, inherits or shares.
