@@ -63,9 +63,7 @@ pub fn Tables.build(self, edit memory: [u8], at: Int, class: ClassId) fails BadA
 
   edit object = memory[at..at + layout.size]
   object.fill(0)
-
-  // Pointers are little-endian, so the high half of an 8-byte one is already right.
-  for table in @of(class) { object.store_le32(table.offset, table.number) }
+  write_pointers(edit object, @of(class))
 }
 
 // Builds an object at the first aligned address after the buffer's end, and returns that address.
@@ -76,8 +74,14 @@ pub fn Tables.append(self, edit memory: List<u8>, class: ClassId) -> Int {
   layout = @layouts.classes[class]
   at = memory.size.round_up(layout.align)
   memory.grow_to(at + layout.size, 0)
-  for table in @of(class) { memory.store_le32(at + table.offset, table.number) }
+  write_pointers(edit memory[at..], @of(class))
   at
+}
+
+// The object is all zeros and pointers are little-endian, so the high half of an 8-byte one is
+// already right.
+fn write_pointers(edit object: [u8], tables: [Table]) {
+  for table in tables { object.store_le32(table.offset, table.number) }
 }
 
 // Returns the table of the part at an address, which has to be of the given class. The table says

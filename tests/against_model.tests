@@ -89,7 +89,38 @@ fn Pair.names_rivals(
 }
 
 fn Pair.check_objects(self) {
-  for id in @ids { @check_object(id) }
+  for id in @ids {
+    @check_bytes(id)
+    @check_object(id)
+  }
+}
+
+// Both ways of building an object give its table pointers and zeros, whatever was there before.
+fn Pair.check_bytes(self, class: ClassId) {
+  (tables, layout) = (@real.tables, @real.layout(class))
+  start = layout.align
+  dirty = List.filled(start + layout.size + start, u8(0xff))
+
+  var expected = copy dirty
+  expected[start..start + layout.size].fill(0)
+  for table in tables.of(class) {
+    for n in 0..4 {
+      expected[start + table.offset + n] = u8.wrap(table.number >> (8 * n))
+    }
+  }
+
+  var built = copy dirty
+  for at in 1..start {
+    expect tables.build(edit built, at, class) fails :misaligned(_)
+  }
+
+  expect built == dirty
+  tables.build(edit built, start, class)
+  expect built == expected
+
+  var appended = copy dirty[..start]
+  expect tables.append(edit appended, class) == start
+  expect appended == expected[..start + layout.size]
 }
 
 fn Pair.check_object(self, class: ClassId) {

@@ -1,4 +1,4 @@
-import objectlayout { Hierarchy, Options }
+import objectlayout { Class, Hierarchy, Options }
 import ./notation { hierarchy, id }
 
 fn diamond(options: Options = Options {}) -> Hierarchy {
@@ -19,6 +19,27 @@ test "an object has to fit and be aligned, or nothing is written" {
   expect classes.tables.build(edit memory, at, id(classes, "A")) fails :out_of_bounds(_)
   expect classes.tables.build(edit memory, 4, id(classes, "A")) fails :misaligned(4)
   expect memory == List.filled(24, u8(9))
+}
+
+test "an object needs its strictest field's alignment, even if that's in a shared base" {
+  classes = hierarchy(["Vector | lanes=32", "B: *Vector"])
+  var memory = List.filled(128, u8(9))
+  expect classes.tables.build(edit memory, each(8, 16, 24), id(classes, "B")) fails :misaligned(_)
+  expect classes.tables.build(edit memory, 32, id(classes, "B")) succeeds
+}
+
+test "a table pointer holds a number of several bytes" {
+  pointer_size = each(4, 8)
+  var classes = Hierarchy.new(Options { pointer_size })
+  for n in 1..=0x0102 { _ = classes.add(Class { name: "C{n}" }) }
+  last = id(classes, "C258")
+
+  var built = List.filled(pointer_size, u8(9)), appended = List<u8>()
+  classes.tables.build(edit built, 0, last)
+  _ = classes.tables.append(edit appended, last)
+  pointer: [u8; 8] = [2, 1, 0, 0, 0, 0, 0, 0]
+  expect built == pointer[..pointer_size] and appended == built
+  expect classes.tables.table_at(built, 0, last).object == last
 }
 
 test "append pads the buffer, and then builds the same bytes as build" {
