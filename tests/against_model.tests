@@ -76,7 +76,7 @@ fn Pair.add(edit self, class: Class) {
   @ids.push(id)
 }
 
-// Whether a refusal has the right reason, and one path from `start` to each rival.
+// Whether a refusal has the right reason, and the first path from `start` to each rival.
 fn Pair.names_rivals(
   self,
   refusal: Refusal,
@@ -84,8 +84,8 @@ fn Pair.names_rivals(
   start: Piece,
   rivals: [Piece],
 ) -> Bool {
-  ends = refusal.paths.map(path => @model.walk(start, path))
-  refusal.reason == reason and ends.size == rivals.size and rivals.all(rival => ends.has(rival))
+  paths = rivals.map(rival => @model.first_path(start, rival))
+  refusal.reason == reason and refusal.paths.sorted() == paths.sorted()
 }
 
 fn Pair.check_objects(self) {
@@ -152,7 +152,9 @@ fn Pair.build(self, class: ClassId) -> Built {
       child = layout.parts[at].child
     }
 
-    addresses[@model.walk(object, path) else panic("{path} isn't a path")] = start + part.offset
+    piece = @model.walk(object, path) else panic("{path} isn't a path")
+    expect path == @model.first_path(object, piece)
+    addresses[piece] = start + part.offset
   }
 
   expect addresses.size == layout.parts.size and addresses.size == @model.within(object).size

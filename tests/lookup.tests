@@ -28,6 +28,14 @@ test "a cast to a repeated base is refused, with its paths" {
   expect refusal(() => upcast(classes, "B", "C")) == "C isn't a base of B"
 }
 
+test "a refusal names the first path to a shared base, even if a later one is shorter" {
+  classes = hierarchy(["A", "V: A", "W: *V", "Early: *V W A", "Late: W *V A"])
+  expect refusal(() => upcast(classes, "Early", "A"))
+    == "the cast to A is ambiguous in Early: Early -> A; Early -> V -> A"
+  expect refusal(() => upcast(classes, "Late", "A"))
+    == "the cast to A is ambiguous in Late: Late -> A; Late -> W -> V -> A"
+}
+
 test "a field hides those in its bases, even one that's also reached by another path" {
   classes = hierarchy(["A | x=8 y=4", "B: *A | x=2", "C: *A", each("D: C B", "D: *A *B")])
   x = classes.field(id(classes, "D"), "x")

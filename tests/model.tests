@@ -45,6 +45,14 @@ pub fn Model.walk(self, start: Piece, path: [Text]) -> Piece? {
   piece
 }
 
+// Of the paths from `start` to a piece within it, returns the first in declaration order.
+pub fn Model.first_path(self, start: Piece, end: Piece) -> List<Text> {
+  path: List<Text> = [@classes[start.class()].name]
+  parents = @parents(start)
+  next = parents.first_where(parent => @within(parent).has(end)) else return path
+  path + @first_path(next, end)
+}
+
 pub fn Model.most_derived(self, pieces: [Piece]) -> List<Piece> {
   pieces.filter(piece => not pieces.any(other => other != piece and @within(other).has(piece)))
 }
