@@ -73,6 +73,7 @@ internal fn Layouts.lay_out(self, class: Class) -> Layout fails Refusal {
     parts: [Part { class: @next_id(), offset: 0 }],
   }
 
+  draft.check_room(@options, 0)
   primary = class.parents.first_where(parent => not parent.is_shared)?.class
   if primary is none {
     _ = draft.reserve(@options.pointer_size, @options.pointer_size)
@@ -200,10 +201,7 @@ fn Draft.place_body(
   shared_base: ClassId?,
 ) -> u32 {
   layout = layouts.classes[base]
-  if layouts.options.max_parts is some(most) and @parts.size + layout.body.part_count > most {
-    fail Refusal { reason: :too_many_parts, class: @name }
-  }
-
+  @check_room(layouts.options, layout.body.part_count)
   offset = @reserve(layout.body.size, layout.body.align)
   start = u32(@parts.size)
   for part in layout.parts[..layout.body.part_count] {
@@ -256,6 +254,12 @@ fn Draft.place_fields(edit self, fields: [Field]) -> Map<Text, PlacedField> {
   }
 
   placed
+}
+
+fn Draft.check_room(self, options: Options, more_parts: Size) {
+  if options.max_parts is some(most) and @parts.size + more_parts > most {
+    fail Refusal { reason: :too_many_parts, class: @name }
+  }
 }
 
 fn Draft.reserve(edit self, size: Int, align: Int) -> Size {

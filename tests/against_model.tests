@@ -12,6 +12,12 @@ test "tangled hierarchies agree with the model" (seed: Int) {
   pair.check_objects()
 }
 
+test "max_parts refuses just the classes that the model says are over it" (seed: Int) {
+  var rng = random.new(seed)
+  var pair = Pair.new(Options { max_parts: rng.below(10) })
+  for n in 0..12 { pair.add(random_class(edit rng, "C{n}", pair.ids)) }
+}
+
 test "every choice of parents among four classes agrees with the model" {
   set_time_limit(120s)
 
@@ -38,14 +44,12 @@ test "every choice of parents among four classes agrees with the model" {
 }
 
 // The same classes, in the package and in the model.
-type Pair { real: Hierarchy, model: Model = Model {}, ids: List<ClassId> = [], pointer_size: Int }
+type Pair { real: Hierarchy, model: Model = Model {}, ids: List<ClassId> = [], options: Options }
 
 // An object in a buffer, and the address of each of its pieces.
 type Built { memory: List<u8>, object: Piece, addresses: Map<Piece, Int> }
 
-fn Pair.new(options: Options) -> Pair {
-  Pair { real: Hierarchy.new(options), pointer_size: options.pointer_size }
-}
+fn Pair.new(options: Options) -> Pair { Pair { real: Hierarchy.new(options), options } }
 
 fn Pair.add(edit self, class: Class) {
   object = whole(@ids.size)
@@ -63,16 +67,21 @@ fn Pair.add(edit self, class: Class) {
   }
 
   faults.retain(((_, _, rivals)) => rivals.size > 1)
+  is_over_limit = @options.max_parts is some(most) and @model.within(object).size > most
   id = @real.add(class) catch refusal {
-    expect faults.any(((reason, name, rivals)) => {
-      refusal.name == name and @names_rivals(refusal, reason, object, rivals)
-    })
+    if is_over_limit {
+      expect refusal == Refusal { reason: :too_many_parts, class: class.name }
+    } else {
+      expect faults.any(((reason, name, rivals)) => {
+        refusal.name == name and @names_rivals(refusal, reason, object, rivals)
+      })
+    }
 
     _ = @model.classes.pop()
     return
   }
 
-  expect faults.is_empty()
+  expect faults.is_empty() and not is_over_limit
   @ids.push(id)
 }
 
@@ -167,7 +176,9 @@ fn Pair.build(self, class: ClassId) -> Built {
 }
 
 fn Pair.check_nothing_overlaps(self, built: Built) {
-  var spans = Set.of(built.addresses.values()).keys().map(at => (at, @pointer_size, @pointer_size))
+  pointer_size = @options.pointer_size
+  var spans =
+    Set.of(built.addresses.values()).keys().map(at => (at, Int(pointer_size), Int(pointer_size)))
   for piece, at in built.addresses {
     for field in @model.classes[piece.class()].fields {
       access = @real.field(@ids[piece.class()], field.name)

@@ -43,3 +43,18 @@ test "max_parts counts every copy of a base" {
     ..,
   }
 }
+
+test "max_parts counts a shared base that comes through a parent" {
+  chain = ["A", "B: *A", each("C: B", "C: *B")]
+  expect hierarchy(chain, Options { max_parts: 3 }) succeeds
+  expect hierarchy(chain, Options { max_parts: 2 }) fails Refusal {
+    reason: :too_many_parts,
+    class: "C",
+    ..,
+  }
+}
+
+test "max_parts counts the object itself" {
+  expect hierarchy(["A"], Options { max_parts: 1 }) succeeds
+  expect hierarchy(["A"], Options { max_parts: 0 }) fails Refusal { reason: :too_many_parts, .. }
+}
