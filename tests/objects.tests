@@ -100,35 +100,3 @@ test "an address that isn't a part of the right class is refused" {
   memory[4] = 1
   expect tables.table_at(memory, 0, d) fails :not_a_part(0)
 }
-
-// Small values are often the number of another table, which is the hardest damage to notice.
-test "whatever is written over an object, no answer is outside the buffer" (
-  writes: List<(u8, u8)>,
-) {
-  classes = hierarchy(["A | f a=4", "V: A", "B: A *V", "C: *V | f", "D: B C", "E: C"], Options {
-    pointer_size: 4,
-  })
-
-  tables = classes.tables
-  ids = "A V B C D E".words().map(name => id(classes, name))
-
-  var memory = List<u8>()
-  for class in ids { _ = tables.append(edit memory, class) }
-  for (word, value) in writes { memory[Int(word) * 4 % memory.size] = value % 16 }
-
-  for at in -1..=memory.size {
-    for from in ids {
-      _ = tables.table_at(memory, at, from) catch _ { continue }
-      for to in ids {
-        found = tables.cast(memory, at, from, to) catch _ { continue }
-        if found is some(part) {
-          expect 0 <= part <= memory.size - classes.layout(to).body.size
-        }
-      }
-
-      target = tables.dispatch(memory, at, classes.call(from, "f")) catch _ { continue }
-      receiver = classes.layout(classes.method(target.method).class)
-      expect 0 <= target.at <= memory.size - receiver.body.size
-    }
-  }
-}

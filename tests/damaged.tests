@@ -1,0 +1,87 @@
+// The buffer's bytes choose the table that each operation reads, and they may hold anything.
+
+import objectlayout { ClassId, Hierarchy, Options, PointerSize }
+import ./notation { hierarchy, id }
+
+// One object of each of some classes, whose tables differ in how many slots and offsets they have.
+type Objects { classes: Hierarchy, ids: List<ClassId>, memory: List<u8> }
+
+fn Objects.new(pointer_size: PointerSize) -> Objects {
+  declarations = [
+    "A | f a=4", "V: A | g v=2", "B: A *V", "C: *V | f", "D: B C", "E: C", "F: *E | g h",
+  ]
+  classes = hierarchy(declarations, Options { pointer_size })
+  ids = "A V B C D E F".words().map(name => id(classes, name))
+
+  var memory = List<u8>()
+  for class in ids { _ = classes.tables.append(edit memory, class) }
+  Objects { classes, ids, memory }
+}
+
+// One more than the last table's number.
+fn Objects.unused_number(self) -> Int { @ids.sum(class => @classes.tables.of(class).size) + 1 }
+
+// The number of another table is the hardest damage to notice.
+test "whatever is written over an object, no answer is outside the buffer" (
+  writes: List<(u8, u8)>,
+) {
+  var objects = Objects.new(each(4, 8))
+  for (word, value) in writes {
+    objects.memory[Int(word) * 4 % objects.memory.size] = u8(value % (objects.unused_number() + 1))
+  }
+
+  for at in -1..=objects.memory.size { objects.check_answers(at) }
+}
+
+test "with any table's number at any address, no answer is outside the buffer" {
+  set_time_limit(120s)
+
+  pointer_size = each(4, 8)
+  var objects = Objects.new(pointer_size)
+  whole = copy objects.memory
+  for at in 0..=whole.size - pointer_size {
+    for number in 0..=objects.unused_number() {
+      objects.memory = whole
+      objects.memory[at..at + pointer_size].fill(0)
+      objects.memory[at] = u8(number)
+      objects.check_answers(at)
+    }
+  }
+}
+
+// Tries every operation at an address, as every class.
+fn Objects.check_answers(self, at: Int) {
+  tables = @classes.tables
+  for from in @ids {
+    _ = tables.table_at(@memory, at, from) catch _ {
+      expect not (tables.upcast(@memory, at, @classes.upcast(from, from)) succeeds)
+      continue
+    }
+
+    for to in @ids {
+      found = tables.cast(@memory, at, from, to) catch _ { continue }
+      if found is some(part) { @check_inside(part, to) }
+    }
+
+    for to in @ids {
+      upcast = @classes.upcast(from, to) catch _ { continue }
+      @check_inside(tables.upcast(@memory, at, upcast), to)
+    }
+
+    for name in ["a", "v"] {
+      access = @classes.field(from, name) catch _ { continue }
+      expect 0 <= tables.field(@memory, at, access) <= @memory.size - access.size
+    }
+
+    for name in ["f", "g", "h"] {
+      target = tables.dispatch(@memory, at, @classes.call(from, name)) catch _ { continue }
+      method = @classes.method(target.method)
+      expect method.name == name
+      @check_inside(target.at, method.class)
+    }
+  }
+}
+
+fn Objects.check_inside(self, at: Int, class: ClassId) {
+  expect 0 <= at <= @memory.size - @classes.layout(class).body.size
+}
