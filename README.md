@@ -59,7 +59,13 @@ Every part begins with a table pointer, which holds its table's number, little-e
 These are g++'s offsets for classes that each have a virtual method and at least a byte of fields. The tables are in this package's own form. Unlike C++, it refuses a class that inherits the same base both shared and unshared, so a shared base really does appear once.
 
 ## Speed
-In bench/main.stet, 100,000 classes are laid out in under a second. On a buffer of mixed objects, an upcast takes about 5 ns, a call 7 to 13 ns and a `cast` 16 ns. A class costs time and memory for each of its parts and slots. Each unshared diamond doubles those, so set `Options.max_parts` if you don't trust the classes.
+In bench/main.stet, 100,000 classes are laid out in under a second. On a buffer of mixed objects, an upcast takes about 5 ns, a call 7 to 13 ns and a `cast` 16 ns.
+
+A class keeps a record and at most one table for each of its parts. Each table has an offset for every shared base of its part, and a slot for every method name that the part or its primary parents declare. So a class's cost can grow as the square of its parts, and two shapes are expensive:
+- Each unshared diamond doubles an object's parts.
+- A chain in which each class shares the one before costs the cube of its length. With two methods in each class, 400 classes take 120 MB, and 800 take 800 MB.
+
+`Options.max_parts` limits the parts of one object, which stops the doubling. It isn't a limit on memory or time. With a `max_parts` of n, one class can still have n tables with n(n - 1)/2 shared offsets among them, at 8 bytes each, and a refusal can name up to n paths of up to n names. If you don't trust the classes, also limit how many there are, how many fields and methods each has, and how long their names are.
 
 ## What's proved, and what's tested
 Proved:

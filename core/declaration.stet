@@ -8,7 +8,8 @@ pub data Options {
   // The size and alignment of a table pointer, in bytes.
   pointer_size: PointerSize = 8,
   // The most parts that one object may have. Each diamond that isn't shared doubles them, so set
-  // this if the classes come from someone you don't trust.
+  // this if the classes come from someone you don't trust. It isn't a limit on memory, since a
+  // class's tables can grow as the square of its parts, and with its methods.
   max_parts: Size? = none,
 }
 

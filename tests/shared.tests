@@ -31,3 +31,13 @@ test "a class can be shared in one object and unshared in another" {
   classes = hierarchy(["A", "B: *A", "C: A"])
   expect parts(classes, "B") == "B@0 A@8" and parts(classes, "C") == "C@0 A@0"
 }
+
+test "a chain of shared bases has an offset for each pair of its parts" {
+  var declarations: List<Text> = ["C1 | f m1"]
+  for n in 2..=40 { declarations.push("C{n}: *C{n - 1} | f m{n}") }
+
+  classes = hierarchy(declarations.map(line => line[..]))
+  tables = classes.tables.of(id(classes, "C40"))
+  expect tables.size == 40 and tables.all(table => table.slots.size == 2)
+  expect tables.sum(table => table.shared_offsets.size) == 40 * 39 / 2
+}
