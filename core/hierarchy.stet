@@ -50,6 +50,14 @@ pub fn Hierarchy.method(self, id: MethodId) -> read Method { @methods.all[id] }
 
 // Says how to cast a class to itself or to one of its bases, which it must have exactly one of.
 pub fn Hierarchy.upcast(self, from: ClassId, to: ClassId) -> Upcast fails Refusal {
+  claim if @tables.layouts.classes.get(Int(from)) is some(object) {
+    match object.parts_of(to).size {
+      0 => fails Refusal { reason: :not_a_base, .. }
+      1 => succeeds
+      else => fails Refusal { reason: :ambiguous_cast, .. }
+    }
+  }
+
   lookup.upcast(@tables.layouts, from, to)
 }
 

@@ -7,6 +7,8 @@
 // An object is its class's body, and then the body of each shared base, in the order that a
 // depth-first walk of the parents first meets them.
 
+part directory
+
 import ./declaration { Class, Field, Options, Parent }
 import ./refusal { InheritancePath, Reason, Refusal }
 import ./space { Space }
@@ -34,6 +36,7 @@ pub type Layout {
   // The parts again, by class and then by offset.
   directory: List<Entry>,
 }
+  claim is_directory(@directory, @parts)
 
 // What a class takes up inside another. Its size isn't padded, so a child can use the tail.
 pub data Body { size: Size, align: Size, part_count: Size }
@@ -52,8 +55,6 @@ pub data Part {
 // `part` is a position in `parts`. `slot` says which of the offsets in the class's table leads to
 // this base.
 pub data SharedBase { part: u32, slot: Size }
-
-internal data Entry { class: ClassId, part: u32 }
 
 // The offset is from the start of the part whose class declares the field.
 pub data PlacedField { offset: Size, size: Size }
@@ -106,17 +107,6 @@ internal fn Layouts.lay_out(self, class: Class) -> Layout fails Refusal {
 
   @check_shared_once(layout)
   layout
-}
-
-// Finds the parts of an object that are of the given class, by offset.
-internal inline fn Layout.copies(self, class: ClassId) -> [Entry] {
-  start = @directory.partition_point(entry => entry.class < class)
-  rest = @directory[start..]
-
-  // Few classes are repeated, so the second search is seldom needed.
-  if rest.is_empty() or rest[0].class != class { return [] }
-  if rest.size == 1 or rest[1].class != class { return rest[..1] }
-  rest[..rest.partition_point(entry => entry.class == class)]
 }
 
 // Names the paths to some parts that compete. The layout's own class needn't have been added yet.
@@ -180,12 +170,6 @@ fn Layouts.number_slots(
   }
 
   bases
-}
-
-fn directory_of(parts: [Part]) -> List<Entry> {
-  var entries = List.filled_by(parts.size, at => Entry { class: parts[at].class, part: u32(at) })
-  entries.sort_by_int(entry => Int(entry.class))
-  entries
 }
 
 // An object whose layout is being decided. Its placing methods return positions in `parts`.
