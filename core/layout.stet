@@ -7,7 +7,7 @@
 // An object is its class's body, and then the body of each shared base, in the order that a
 // depth-first walk of the parents first meets them.
 
-part directory
+part directory, draft
 
 import ./declaration { Class, Field, Options, Parent }
 import ./refusal { InheritancePath, Reason, Refusal }
@@ -68,29 +68,17 @@ internal fn Layouts.push(edit self, take layout: Layout) { @classes.push(layout)
 // Returns the layout that the class would have if it were added next.
 internal fn Layouts.lay_out(self, class: Class) -> Layout fails Refusal {
   @check_parents(class)
-  var draft = Draft {
-    name: class.name,
-    space: Space.new(@options.max_object_size()),
-    parts: [Part { class: @next_id(), offset: 0 }],
-  }
-
-  draft.check_room(@options, 0)
   primary = class.parents.first_where(parent => not parent.is_shared)?.class
+
+  var draft = Draft.new(self, class.name)
   if primary is none {
     _ = draft.reserve(@options.pointer_size, @options.pointer_size)
   }
 
-  starts = class.parents.map(parent => {
-    if parent.is_shared { none } else { some(draft.place_body(self, parent.class, 0, none)) }
-  })
-
+  starts = draft.place_unshared_parents(self, class.parents)
   fields = draft.place_fields(class.fields)
   body = Body { size: draft.space.used, align: draft.space.align, part_count: draft.parts.size }
-
-  for at, parent in class.parents {
-    start = starts[at] else draft.place_shared(self, parent.class, child: 0)
-    draft.place_inherited_shared(self, @classes[parent.class], start)
-  }
+  draft.place_shared_bases(self, class.parents, starts)
 
   layout = Layout {
     name: class.name,
@@ -170,82 +158,4 @@ fn Layouts.number_slots(
   }
 
   bases
-}
-
-// An object whose layout is being decided. Its placing methods return positions in `parts`.
-type Draft { name: Str, space: Space, parts: List<Part>, shared_parts: Map<ClassId, u32> = Map() }
-
-// Places a base's body, just as it is in the base's own objects. That's what lets code that was
-// compiled for the base work on this part.
-fn Draft.place_body(
-  edit self,
-  layouts: Layouts,
-  base: ClassId,
-  child: u32,
-  shared_base: ClassId?,
-) -> u32 {
-  layout = layouts.classes[base]
-  @check_room(layouts.options, layout.body.part_count)
-  offset = @reserve(layout.body.size, layout.body.align)
-  start = u32(@parts.size)
-  for part in layout.parts[..layout.body.part_count] {
-    @parts.push(Part {
-      class: part.class,
-      offset: offset + part.offset,
-      child: part.child.map(at => start + at) else child,
-      shared_base,
-    })
-  }
-
-  start
-}
-
-// Places a shared base's body, unless it's there already.
-fn Draft.place_shared(edit self, layouts: Layouts, base: ClassId, child: u32) -> u32 {
-  if @shared_parts.get(base) is some(start) { return start }
-  start = @place_body(layouts, base, child, base)
-  @shared_parts[base] = start
-  start
-}
-
-// Places the shared bases of a parent whose own body begins at the part `start`.
-fn Draft.place_inherited_shared(edit self, layouts: Layouts, parent: Layout, start: u32) {
-  for base, found in parent.shared_bases {
-    // The base's child is in the parent's body, or in that of a shared base that came earlier.
-    child_there = parent.parts[found.part].child else panic("a base has a child")
-    child = match parent.parts[child_there].shared_base {
-      none => start + child_there
-      some(earlier) => @shared_parts[earlier] + (child_there - parent.shared_bases[earlier].part)
-    }
-
-    _ = @place_shared(layouts, base, child)
-  }
-}
-
-fn Draft.place_fields(edit self, fields: [Field]) -> Map<Text, PlacedField> {
-  var placed = Map<Text, PlacedField>()
-  for field in fields {
-    if placed.has(field.name) {
-      fail Refusal { reason: :duplicate_field, class: @name, name: field.name }
-    }
-
-    if field.size < 0 or not field.align.is_power_of_two() {
-      fail Refusal { reason: :invalid_field, class: @name, name: field.name }
-    }
-
-    offset = @reserve(field.size, field.align)
-    placed[field.name] = PlacedField { offset, size: field.size }
-  }
-
-  placed
-}
-
-fn Draft.check_room(self, options: Options, more_parts: Size) {
-  if options.max_parts is some(most) and @parts.size + more_parts > most {
-    fail Refusal { reason: :too_many_parts, class: @name }
-  }
-}
-
-fn Draft.reserve(edit self, size: Int, align: Int) -> Size {
-  @space.reserve(size, align) else fail Refusal { reason: :too_large, class: @name }
 }
