@@ -4,6 +4,7 @@ part of layout
 
 // An object whose layout is being decided. Its placing methods return positions in `parts`.
 type Draft { name: Str, space: Space, parts: List<Part>, shared_parts: Map<ClassId, u32> = Map() }
+  claim every base, at in @shared_parts { at < @parts.size and @parts[at].class == base }
 
 fn Draft.new(layouts: Layouts, name: Str) -> Draft {
   from name
@@ -31,7 +32,17 @@ fn Draft.place_unshared_parents(edit self, layouts: Layouts, parents: [Parent]) 
 }
 
 fn Draft.place_shared_bases(edit self, layouts: Layouts, parents: [Parent], starts: [u32?]) {
+  proved require @shared_parts.is_empty() and starts.size == parents.size
+  proved require every at, parent in parents { parent.is_shared == (starts[at] is none) }
+  claim if succeeds {
+    every base: ClassId { @shared_parts.has(base) == layouts.shares(parents, base) }
+  }
+
   for at, parent in parents {
+    invariant every base: ClassId {
+      @shared_parts.has(base) == layouts.shares(parents[..at], base)
+    }
+
     start = starts[at] else @place_shared(layouts, parent.class, child: 0)
     @place_inherited_shared(layouts, layouts.classes[parent.class], start)
   }
@@ -72,6 +83,12 @@ fn Draft.place_shared(edit self, layouts: Layouts, base: ClassId, child: u32) ->
 
 // Places the shared bases of a parent whose own body begins at the part `start`.
 fn Draft.place_inherited_shared(edit self, layouts: Layouts, parent: Layout, start: u32) {
+  claim if succeeds {
+    every base: ClassId {
+      @shared_parts.has(base) == ((old @shared_parts).has(base) or parent.shared_bases.has(base))
+    }
+  }
+
   for base, found in parent.shared_bases {
     // The base's child is in the parent's body, or in that of a shared base that came earlier.
     child_there = parent.parts[found.part].child else panic("a base has a child")

@@ -22,6 +22,13 @@ pub fn Hierarchy.new(options: Options = Options {}) -> Hierarchy {
 pub fn Hierarchy.add(edit self, class: Class) -> ClassId fails Refusal {
   claim if fails { identical(self, old self) }
 
+  // Its shared bases are just its shared parents, and its parents' shared bases.
+  claim if succeeds {
+    every base: ClassId {
+      @layout(result).shared_bases.has(base) == (old @tables.layouts).shares(class.parents, base)
+    }
+  }
+
   if @ids.has(class.name) { fail Refusal { reason: :duplicate_class, class: class.name } }
   id = @tables.layouts.next_id()
   new_layout = @tables.layouts.lay_out(class)
@@ -40,6 +47,10 @@ pub fn Hierarchy.add(edit self, class: Class) -> ClassId fails Refusal {
   @methods.add_class(new_methods)
   @ids[class.name] = id
   id
+}
+
+pub spec fn Hierarchy.has(self, class: ClassId) -> Bool {
+  Int(class) < @tables.layouts.classes.size
 }
 
 pub fn Hierarchy.find(self, name: Str) -> ClassId? { @ids.get(name) }

@@ -17,6 +17,8 @@ import ./space { Space }
 pub type ClassId = index of Layouts.classes
 
 internal type Layouts { pub readonly options: Options, pub readonly classes: List<Layout> = [] }
+  claim every id, layout in @classes { Int(layout.parts[0].class) == id }
+  claim every layout in @classes { layout.has_each_shared_base_once() }
 
 pub type Layout {
   pub readonly name: Text,
@@ -36,6 +38,7 @@ pub type Layout {
   // The parts again, by class and then by offset.
   directory: List<Entry>,
 }
+  claim 1 <= @body.part_count <= @parts.size
   claim is_directory(@directory, @parts)
 
 // What a class takes up inside another. Its size isn't padded, so a child can use the tail.
@@ -63,10 +66,37 @@ internal fn Layouts.new(options: Options) -> Layouts { Layouts { options } }
 
 internal fn Layouts.next_id(self) -> ClassId { ClassId(@classes.size) }
 
-internal fn Layouts.push(edit self, take layout: Layout) { @classes.push(layout) }
+internal fn Layouts.push(edit self, take layout: Layout) {
+  proved require @can_add(layout)
+
+  @classes.push(layout)
+}
+
+internal spec fn Layouts.can_add(self, layout: Layout) -> Bool {
+  Int(layout.parts[0].class) == @classes.size and layout.has_each_shared_base_once()
+}
+
+spec fn Layout.has_each_shared_base_once(self) -> Bool {
+  every base, _ in @shared_bases { @parts_of(base).size == 1 }
+}
+
+// Whether a class with these parents shares a base, either itself or through one of them.
+internal spec fn Layouts.shares(self, parents: [Parent], base: ClassId) -> Bool {
+  any parent in parents {
+    (parent.is_shared and parent.class == base)
+      or (@classes.get(Int(parent.class)) is some(layout) and layout.shared_bases.has(base))
+  }
+}
 
 // Returns the layout that the class would have if it were added next.
 internal fn Layouts.lay_out(self, class: Class) -> Layout fails Refusal {
+  claim if succeeds { @can_add(result) }
+  claim if succeeds {
+    every base: ClassId {
+      result.shared_bases.has(base) == @shares(class.parents, base)
+    }
+  }
+
   @check_parents(class)
   primary = class.parents.first_where(parent => not parent.is_shared)?.class
 
@@ -131,6 +161,8 @@ fn Layouts.check_parents(self, class: Class) {
 
 // An unshared copy is fixed inside its child's body, so it can't be merged with the shared one.
 fn Layouts.check_shared_once(self, layout: Layout) {
+  claim succeeds == every base, _ in layout.shared_bases { layout.parts_of(base).size <= 1 }
+
   for base, _ in layout.shared_bases {
     copies = layout.copies(base)
     if copies.size > 1 {
@@ -146,6 +178,8 @@ fn Layouts.number_slots(
   shared_parts: Map<ClassId, u32>,
   primary: ClassId?,
 ) -> Map<ClassId, SharedBase> {
+  claim every base: ClassId { result.get(base)?.part == shared_parts.get(base) }
+
   var bases = Map<ClassId, SharedBase>()
   var next_slot = primary.map(parent => parent.shared_bases.size) else 0
   for base, part in shared_parts {

@@ -38,6 +38,8 @@ internal fn Tables.new(take layouts: Layouts) -> Tables { Tables { layouts } }
 internal fn Tables.next_number(self) -> u32 { u32(@all.size + 1) }
 
 internal fn Tables.add_class(edit self, take layout: Layout, take tables: List<Table>) {
+  proved require @layouts.can_add(layout)
+
   @layouts.push(layout)
   @all.append(tables)
   @starts.push(u32(@all.size))
