@@ -3,93 +3,184 @@
 part of layout
 
 // An object whose layout is being decided. Its placing methods return positions in `parts`.
-type Draft { name: Str, space: Space, parts: List<Part>, shared_parts: Map<ClassId, u32> = Map() }
-  claim every base, at in @shared_parts { at < @parts.size and @parts[at].class == base }
+type Draft {
+  layouts: read Layouts,
+  name: Str,
+  space: Space,
+  parts: List<Part>,
+  shared_parts: Map<ClassId, u32> = Map(),
+}
+  claim @parts.size > 0 and is_whole(@parts[0]) and Int(@parts[0].class) == @layouts.classes.size
+  claim are_placed(@layouts.classes, @parts, @space.used)
+  claim every base, at in @shared_parts {
+    @parts.get(at) is some(part) and part.class == base and part.shared_base == base
+  }
+  claim every at, part in @parts {
+    if part.shared_base is some(base) {
+      @shared_parts.get(base) is some(start) and is_in_body(@layouts.classes, base, start, at)
+    }
+  }
 
 fn Draft.new(layouts: Layouts, name: Str) -> Draft {
-  from name
-
   draft = Draft {
+    layouts,
     name,
     space: Space.new(layouts.options.max_object_size()),
     parts: [Part { class: layouts.next_id(), offset: 0 }],
   }
 
-  draft.check_room(layouts.options, 0)
+  draft.check_room(0)
   draft
 }
 
+// Whether this draft has only added to an earlier one, after the bytes that that had used.
+spec fn Draft.extends(self, earlier: Draft) -> Bool {
+  identical(@layouts, earlier.layouts)
+    and earlier.space.used <= @space.used
+    and earlier.parts.size <= @parts.size
+    and every at, part in @parts {
+      if at < earlier.parts.size {
+        part == earlier.parts[at]
+      } else {
+        part.offset >= earlier.space.used
+      }
+    }
+}
+
+spec fn Draft.adds_shared_bases_to(self, earlier: Draft) -> Bool {
+  @extends(earlier)
+    and every at in earlier.parts.size..@parts.size { @parts[at].shared_base is not none }
+}
+
 // Returns where each parent's body begins, or none for one that's shared.
-fn Draft.place_unshared_parents(edit self, layouts: Layouts, parents: [Parent]) -> List<u32?> {
+fn Draft.place_unshared_parents(edit self, parents: [Parent]) -> List<u32?> {
+  proved require @parts.size == 1
+  claim if succeeds { @extends(old self) and @shared_parts.is_empty() }
+  claim if succeeds { are_starts(result, parents) }
+  claim if succeeds
+      and old @space.used == 0
+      and parents.first_where(parent => not parent.is_shared) is some(primary) {
+    @parts.size > 1 and @parts[1].class == primary.class and @parts[1].offset == 0
+  }
+
   var starts = List<u32?>()
-  for parent in parents {
+  spec primary = parents.find_where(parent => not parent.is_shared) else parents.size
+  for at, parent in parents {
+    invariant @extends(old self) and @shared_parts.is_empty() and are_starts(starts, parents[..at])
+    invariant if at <= primary {
+      @parts.size == 1 and @space.used == old @space.used
+    } else {
+      @parts.size > 1
+        and @parts[1].class == parents[primary].class
+        and (old @space.used > 0 or @parts[1].offset == 0)
+    }
+
     starts.push(
-      if parent.is_shared { none } else { some(@place_body(layouts, parent.class, 0, none)) }
+      if parent.is_shared {
+        none
+      } else {
+        some(@place_body(parent.class, child: 0, is_shared: false))
+      }
     )
   }
 
   starts
 }
 
-fn Draft.place_shared_bases(edit self, layouts: Layouts, parents: [Parent], starts: [u32?]) {
-  proved require @shared_parts.is_empty() and starts.size == parents.size
-  proved require every at, parent in parents { parent.is_shared == (starts[at] is none) }
+spec fn are_starts(starts: [u32?], parents: [Parent]) -> Bool {
+  starts.size == parents.size
+    and every at, parent in parents { parent.is_shared == (starts[at] is none) }
+}
+
+fn Draft.place_shared_bases(edit self, parents: [Parent], starts: [u32?]) {
+  proved require @shared_parts.is_empty() and are_starts(starts, parents)
+  claim if succeeds { @adds_shared_bases_to(old self) }
   claim if succeeds {
-    every base: ClassId { @shared_parts.has(base) == layouts.shares(parents, base) }
+    every base: ClassId { @shared_parts.has(base) == @layouts.shares(parents, base) }
   }
 
   for at, parent in parents {
+    invariant @adds_shared_bases_to(old self)
     invariant every base: ClassId {
-      @shared_parts.has(base) == layouts.shares(parents[..at], base)
+      @shared_parts.has(base) == @layouts.shares(parents[..at], base)
     }
 
-    start = starts[at] else @place_shared(layouts, parent.class, child: 0)
-    @place_inherited_shared(layouts, layouts.classes[parent.class], start)
+    start = starts[at] else @place_shared(parent.class, child: 0)
+    @place_inherited_shared(parent.class, start)
   }
 }
 
 // Places a base's body, just as it is in the base's own objects. That's what lets code that was
 // compiled for the base work on this part.
-fn Draft.place_body(
-  edit self,
-  layouts: Layouts,
-  base: ClassId,
-  child: u32,
-  shared_base: ClassId?,
-) -> u32 {
-  layout = layouts.classes[base]
-  @check_room(layouts.options, layout.body.part_count)
-  offset = @reserve(layout.body.size, layout.body.align)
-  start = u32(@parts.size)
-  for part in layout.parts[..layout.body.part_count] {
-    @parts.push(Part {
-      class: part.class,
-      offset: offset + part.offset,
-      child: part.child.map(at => start + at) else child,
-      shared_base,
-    })
+fn Draft.place_body(edit self, base: ClassId, child: u32, is_shared: Bool) -> u32 {
+  proved require not @shared_parts.has(base)
+  claim if succeeds {
+    @extends(old self)
+      and result == old @parts.size
+      and result < @parts.size
+      and @parts[result].class == base
+      and (old @space.used > 0 or @parts[result].offset == 0)
   }
 
+  claim if succeeds and is_shared { @adds_shared_bases_to(old self) }
+  claim if succeeds and not is_shared { identical(@shared_parts, old @shared_parts) }
+  claim if succeeds and is_shared {
+    every other: ClassId {
+      @shared_parts.has(other) == (other == base or (old @shared_parts).has(other))
+    }
+  }
+
+  layout = @layouts.classes[base]
+  @check_room(layout.body.part_count)
+  offset = @reserve(layout.body.size, layout.body.align)
+  start = u32(@parts.size)
+  root = Part { class: base, offset, child, shared_base: if is_shared { base } else { none } }
+  push_body(edit @parts, layout, root)
+  proof a_copy_is_placed(@layouts, old @parts, old @space.used, @parts, root)
+  if is_shared { @shared_parts[base] = start }
   start
+}
+
+// Adds `root`, which is a part of the given layout's class, and then the others in its body.
+fn push_body(edit parts: List<Part>, layout: Layout, root: Part) {
+  claim adds_body(parts, old parts, layout, root)
+
+  start = u32(parts.size)
+  for done, part in layout.parts[..layout.body.part_count] {
+    invariant parts.size == start + done and is_copying(parts, old parts, layout, root)
+
+    parts.push(Part {
+      class: part.class,
+      offset: root.offset + part.offset,
+      child: part.child.map(at => start + at) else root.child,
+      shared_base: root.shared_base,
+    })
+  }
 }
 
 // Places a shared base's body, unless it's there already.
-fn Draft.place_shared(edit self, layouts: Layouts, base: ClassId, child: u32) -> u32 {
-  if @shared_parts.get(base) is some(start) { return start }
-  start = @place_body(layouts, base, child, base)
-  @shared_parts[base] = start
-  start
+fn Draft.place_shared(edit self, base: ClassId, child: u32) -> u32 {
+  @shared_parts.get(base) else @place_body(base, child, is_shared: true)
 }
 
 // Places the shared bases of a parent whose own body begins at the part `start`.
-fn Draft.place_inherited_shared(edit self, layouts: Layouts, parent: Layout, start: u32) {
+fn Draft.place_inherited_shared(edit self, class: ClassId, start: u32) {
+  claim if succeeds { @adds_shared_bases_to(old self) }
   claim if succeeds {
-    every base: ClassId {
+    @layouts.classes.get(Int(class)) is some(parent) and every base: ClassId {
       @shared_parts.has(base) == ((old @shared_parts).has(base) or parent.shared_bases.has(base))
     }
   }
 
+  parent = @layouts.classes[class]
   for base, found in parent.shared_bases {
+    invariant @adds_shared_bases_to(old self)
+    invariant every other: ClassId {
+      @shared_parts.has(other)
+        == ((old @shared_parts).has(other)
+          or (parent.shared_bases.has(other) and not _rest.has(other)))
+    }
+
     // The base's child is in the parent's body, or in that of a shared base that came earlier.
     child_there = parent.parts[found.part].child else panic("a base has a child")
     child = match parent.parts[child_there].shared_base {
@@ -97,13 +188,19 @@ fn Draft.place_inherited_shared(edit self, layouts: Layouts, parent: Layout, sta
       some(earlier) => @shared_parts[earlier] + (child_there - parent.shared_bases[earlier].part)
     }
 
-    _ = @place_shared(layouts, base, child)
+    _ = @place_shared(base, child)
   }
 }
 
 fn Draft.place_fields(edit self, fields: [Field]) -> Map<Text, PlacedField> {
+  claim @space.used >= old @space.used
+  claim if succeeds { are_apart_within(result, old @space.used, @space.used) }
+
   var placed = Map<Text, PlacedField>()
   for field in fields {
+    invariant @space.used >= old @space.used
+      and are_apart_within(placed, old @space.used, @space.used)
+
     if placed.has(field.name) {
       fail Refusal { reason: :duplicate_field, class: @name, name: field.name }
     }
@@ -119,12 +216,16 @@ fn Draft.place_fields(edit self, fields: [Field]) -> Map<Text, PlacedField> {
   placed
 }
 
-fn Draft.check_room(self, options: Options, more_parts: Size) {
-  if options.max_parts is some(most) and @parts.size + more_parts > most {
+fn Draft.check_room(self, more_parts: Size) {
+  if @layouts.options.max_parts is some(most) and @parts.size + more_parts > most {
     fail Refusal { reason: :too_many_parts, class: @name }
   }
 }
 
 fn Draft.reserve(edit self, size: Int, align: Int) -> Size {
+  claim @space.used >= old @space.used
+  claim if succeeds { result >= old @space.used and @space.used == result + size }
+  claim if succeeds and old @space.used == 0 { result == 0 }
+
   @space.reserve(size, align) else fail Refusal { reason: :too_large, class: @name }
 }

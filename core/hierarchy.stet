@@ -49,8 +49,11 @@ pub fn Hierarchy.add(edit self, class: Class) -> ClassId fails Refusal {
   id
 }
 
-pub spec fn Hierarchy.has(self, class: ClassId) -> Bool {
-  Int(class) < @tables.layouts.classes.size
+pub spec fn Hierarchy.has(self, class: ClassId) -> Bool { @tables.layouts.has(class) }
+
+// Whether `at` is a position in the `parts` of a class.
+pub spec fn Hierarchy.has_part(self, class: ClassId, at: Int) -> Bool {
+  @tables.layouts.has_part(class, at)
 }
 
 pub fn Hierarchy.find(self, name: Str) -> ClassId? { @ids.get(name) }

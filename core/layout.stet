@@ -7,7 +7,7 @@
 // An object is its class's body, and then the body of each shared base, in the order that a
 // depth-first walk of the parents first meets them.
 
-part directory, draft
+part directory, draft, shape, proofs/layout
 
 import ./declaration { Class, Field, Options, Parent }
 import ./refusal { InheritancePath, Reason, Refusal }
@@ -18,7 +18,10 @@ pub type ClassId = index of Layouts.classes
 
 internal type Layouts { pub readonly options: Options, pub readonly classes: List<Layout> = [] }
   claim every id, layout in @classes { Int(layout.parts[0].class) == id }
-  claim every layout in @classes { layout.has_each_shared_base_once() }
+  claim every layout in @classes { layout.is_sound(@classes, @options.pointer_size) }
+  claim every layout in @classes {
+    every part in layout.parts { Int(part.class) < @classes.size }
+  }
 
 pub type Layout {
   pub readonly name: Text,
@@ -37,9 +40,28 @@ pub type Layout {
   pub readonly shared_bases: Map<ClassId, SharedBase>,
   // The parts again, by class and then by offset.
   directory: List<Entry>,
+  // Where the table pointer and the unshared parents end.
+  fields_start: ProofOnly<Size>,
 }
   claim 1 <= @body.part_count <= @parts.size
-  claim is_directory(@directory, @parts)
+  claim is_whole(@parts[0]) and is_directory(@directory, @parts)
+  claim if @depth == 0 {
+    @primary is none
+  } else {
+    @body.part_count > 1 and @primary == @parts[1].class
+  }
+  claim @fields_start <= @body.size <= @size
+    and are_apart_within(@fields, @fields_start, @body.size)
+  claim every at, part in @parts {
+    if at < @body.part_count {
+      part.shared_base is none
+    } else {
+      part.shared_base is not none and part.offset >= @body.size
+    }
+  }
+  claim every base, found in @shared_bases {
+    @parts.get(found.part) is some(part) and part.class == base and part.shared_base == base
+  }
 
 // What a class takes up inside another. Its size isn't padded, so a child can use the tail.
 pub data Body { size: Size, align: Size, part_count: Size }
@@ -69,15 +91,24 @@ internal fn Layouts.next_id(self) -> ClassId { ClassId(@classes.size) }
 internal fn Layouts.push(edit self, take layout: Layout) {
   proved require @can_add(layout)
 
+  prove every each in @classes + [layout] {
+    each.is_sound(@classes + [layout], @options.pointer_size)
+  } by {
+    each.stays_sound(@classes, @options.pointer_size, layout)
+  }
+
+  proof unfold layout.is_sound(@classes, @options.pointer_size)
   @classes.push(layout)
 }
 
 internal spec fn Layouts.can_add(self, layout: Layout) -> Bool {
-  Int(layout.parts[0].class) == @classes.size and layout.has_each_shared_base_once()
+  Int(layout.parts[0].class) == @classes.size and layout.is_sound(@classes, @options.pointer_size)
 }
 
-spec fn Layout.has_each_shared_base_once(self) -> Bool {
-  every base, _ in @shared_bases { @parts_of(base).size == 1 }
+internal spec fn Layouts.has(self, class: ClassId) -> Bool { Int(class) < @classes.size }
+
+internal spec fn Layouts.has_part(self, class: ClassId, at: Int) -> Bool {
+  @has(class) and 0 <= at < @classes[class].parts.size
 }
 
 // Whether a class with these parents shares a base, either itself or through one of them.
@@ -105,10 +136,11 @@ internal fn Layouts.lay_out(self, class: Class) -> Layout fails Refusal {
     _ = draft.reserve(@options.pointer_size, @options.pointer_size)
   }
 
-  starts = draft.place_unshared_parents(self, class.parents)
+  starts = draft.place_unshared_parents(class.parents)
+  spec unshared = draft
   fields = draft.place_fields(class.fields)
   body = Body { size: draft.space.used, align: draft.space.align, part_count: draft.parts.size }
-  draft.place_shared_bases(self, class.parents, starts)
+  draft.place_shared_bases(class.parents, starts)
 
   layout = Layout {
     name: class.name,
@@ -121,9 +153,17 @@ internal fn Layouts.lay_out(self, class: Class) -> Layout fails Refusal {
     shared_bases: @number_slots(draft.shared_parts, primary),
     directory: directory_of(draft.parts),
     parts: draft.parts,
+    fields_start: proof_only(unshared.space.used),
   }
 
+  prove layout.parts[..body.part_count] == unshared.parts
+  prove layout.has_its_bodies(@classes)
+  prove layout.has_its_shared_bodies(@classes)
+  prove layout.has_its_pointer(@classes, @options.pointer_size)
+
   @check_shared_once(layout)
+  prove layout.has_each_shared_base_once()
+  proof unfold layout.is_sound(@classes, @options.pointer_size)
   layout
 }
 

@@ -1,7 +1,7 @@
 // The rules that hold of every Hierarchy, whichever classes it has.
 
 import ./hierarchy { Hierarchy }
-import ./layout { ClassId }
+import ./layout { ClassId, are_apart }
 
 // `Hierarchy.add` says which bases are shared.
 pub proof fn a_shared_base_appears_once(classes: Hierarchy, class: ClassId) {
@@ -9,4 +9,85 @@ pub proof fn a_shared_base_appears_once(classes: Hierarchy, class: ClassId) {
 
   spec object = classes.layout(class)
   claim every base, _ in object.shared_bases { object.parts_of(base).size == 1 }
+}
+
+// Some bytes of an object.
+spec data Span { start: Int, size: Int }
+
+spec fn Span.overlaps(self, other: Span) -> Bool {
+  @start < other.start + other.size and other.start < @start + @size
+}
+
+// The table pointer of the part at a position in an object's `parts`.
+spec fn pointer_span(classes: Hierarchy, class: ClassId, at: Int) -> Span? {
+  if not classes.has_part(class, at) { return none }
+  layouts = classes.tables.layouts
+  Span { start: layouts.classes[class].parts[at].offset, size: layouts.options.pointer_size }
+}
+
+spec fn field_span(classes: Hierarchy, class: ClassId, at: Int, name: Str) -> Span? {
+  if not classes.has_part(class, at) { return none }
+  layouts = classes.tables.layouts
+  part = layouts.classes[class].parts[at]
+  field = try layouts.classes[part.class].fields.get(name)
+  Span { start: part.offset + field.offset, size: field.size }
+}
+
+pub proof fn fields_never_overlap(
+  classes: Hierarchy,
+  class: ClassId,
+  at: Int,
+  name: Str,
+  other_at: Int,
+  other_name: Str,
+) {
+  require at != other_at or name != other_name
+  claim if field_span(classes, class, at, name) is some(field)
+      and field_span(classes, class, other_at, other_name) is some(other) {
+    not field.overlaps(other)
+  } by {
+    layouts = classes.tables.layouts
+    layouts.field_is_clear(class, at, name, max(at, other_at))
+    layouts.field_is_clear(class, other_at, other_name, max(at, other_at))
+  }
+}
+
+pub proof fn a_field_is_in_its_object_and_covers_no_pointer(
+  classes: Hierarchy,
+  class: ClassId,
+  at: Int,
+  name: Str,
+  other_at: Int,
+) {
+  claim if field_span(classes, class, at, name) is some(field)
+      and pointer_span(classes, class, other_at) is some(pointer) {
+    0 <= field.start <= classes.layout(class).size - field.size and not field.overlaps(pointer)
+  } by {
+    layouts = classes.tables.layouts
+    layouts.part_has_its_body(class, at)
+    layouts.field_is_clear(class, at, name, max(at, other_at))
+    layouts.part_follows(class, min(at, other_at), at)
+    layouts.primaries_share_a_pointer(layouts.classes[class].parts[other_at].class, 0)
+  }
+}
+
+// Two parts have the same table pointer if one is a primary base of the other.
+pub proof fn pointers_are_in_their_object_and_never_overlap(
+  classes: Hierarchy,
+  class: ClassId,
+  at: Int,
+  later: Int,
+) {
+  require at <= later
+  claim if pointer_span(classes, class, at) is some(pointer)
+      and pointer_span(classes, class, later) is some(other) {
+    object = classes.layout(class)
+    is_primary = later - at <= classes.layout(object.parts[at].class).depth
+    0 <= pointer.start <= object.size - pointer.size
+      and if is_primary { pointer == other } else { not pointer.overlaps(other) }
+  } by {
+    layouts = classes.tables.layouts
+    layouts.part_has_its_body(class, at)
+    layouts.pointer_follows(class, at, later)
+  }
 }

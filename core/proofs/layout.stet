@@ -1,0 +1,161 @@
+// Why each layout is sound, and what follows from that.
+
+part of layout
+
+proof fn a_copy_is_placed(layouts: Layouts, before: [Part], used: Int, parts: [Part], root: Part) {
+  require layouts.has(root.class)
+
+  spec base = layouts.classes[root.class]
+
+  require before.size > 0 and root.class < before[0].class and used <= root.offset
+  require are_placed(layouts.classes, before, used) and adds_body(parts, before, base, root)
+
+  claim are_placed(layouts.classes, parts, root.offset + base.body.size)
+
+  unfold base.is_sound(layouts.classes, layouts.options.pointer_size)
+  prove every at in 1..before.size {
+    has_body_at(parts, at, layouts.classes[before[at].class])
+  } by {
+    an_old_body_stays(before, parts, base, root, at, layouts.classes[before[at].class])
+  }
+
+  prove every at in before.size..parts.size {
+    layouts.classes.get(Int(parts[at].class)) is some(inner)
+      and parts[at].class <= root.class
+      and parts[at].offset + inner.body.size <= root.offset + base.body.size
+      and at + inner.body.part_count <= parts.size
+      and has_body_at(parts, at, inner)
+  } by {
+    layouts.part_has_its_body(root.class, at - before.size)
+    a_body_is_copied(before, parts, base, root, at, layouts.classes[parts[at].class])
+  }
+}
+
+proof fn an_old_body_stays(
+  before: [Part],
+  parts: [Part],
+  base: Layout,
+  root: Part,
+  at: Int,
+  inner: Layout,
+) {
+  require adds_body(parts, before, base, root) and 0 <= at < before.size
+  require has_body_at(before, at, inner) and before[at].offset + inner.body.size <= root.offset
+  require at + inner.body.part_count <= before.size
+  claim has_body_at(parts, at, inner)
+}
+
+proof fn a_body_is_copied(
+  before: [Part],
+  parts: [Part],
+  base: Layout,
+  root: Part,
+  at: Int,
+  inner: Layout,
+) {
+  require adds_body(parts, before, base, root) and before.size <= at < parts.size
+  require has_body_at(base.parts, at - before.size, inner)
+  claim has_body_at(parts, at, inner)
+}
+
+// `are_placed` for one part, which may be the first.
+internal proof fn Layouts.part_has_its_body(self, class: ClassId, at: Int) {
+  require @has_part(class, at)
+
+  spec object = @classes[class]
+  spec part = object.parts[at]
+  claim @has(part.class) and if at == 0 { part.class == class } else { part.class < class }
+
+  spec body = @classes[part.class].body
+  claim has_body_at(object.parts, at, @classes[part.class])
+  claim at + body.part_count <= object.parts.size and part.offset + body.size <= object.size
+  claim if 0 < at < object.body.part_count {
+    at + body.part_count <= object.body.part_count
+      and part.offset + body.size <= object.fields_start
+  }
+
+  unfold object.is_sound(@classes, @options.pointer_size)
+  if 0 < at < object.body.part_count { prove object.parts[..object.body.part_count][at] == part }
+}
+
+proof fn Layout.stays_sound(self, classes: [Layout], pointer_size: Int, new: Layout) {
+  require @is_sound(classes, pointer_size)
+  claim @is_sound(classes + [new], pointer_size)
+}
+
+// Where a part is, relative to an earlier one.
+internal proof fn Layouts.part_follows(self, class: ClassId, at: Int, later: Int) {
+  require @has_part(class, at) and @has_part(class, later) and at <= later
+
+  spec parts = @classes[class].parts
+  claim @has(parts[at].class)
+    and follows(parts[later], parts[at], @classes[parts[at].class], later - at)
+
+  @part_has_its_body(class, at)
+}
+
+// Just the chain of primary parents begins at an object's first table pointer.
+internal proof fn Layouts.primaries_share_a_pointer(self, class: ClassId, at: Int) {
+  require @has_part(class, at)
+  decreases Int(class)
+
+  spec object = @classes[class]
+  spec part = object.parts[at]
+  claim object.depth < object.body.part_count and object.body.size >= @options.pointer_size
+  claim if at <= object.depth {
+    part.offset == 0 and @classes[part.class].depth == object.depth - at
+  } else {
+    part.offset >= @options.pointer_size
+  }
+
+  prove object.has_its_pointer(@classes, @options.pointer_size)
+  if object.primary is some(primary) {
+    @part_has_its_body(class, 1)
+    @primaries_share_a_pointer(primary, 0)
+    if at > 0 { @part_follows(class, 1, at) }
+    if 0 < at <= @classes[primary].body.part_count { @primaries_share_a_pointer(primary, at - 1) }
+  }
+}
+
+// A field is in its part's body, and clear of that part's table pointer and of every later part.
+internal proof fn Layouts.field_is_clear(self, class: ClassId, at: Int, name: Str, later: Int) {
+  require @has_part(class, at) and @has_part(class, later) and at <= later
+
+  spec parts = @classes[class].parts
+  spec owner = @classes[parts[at].class]
+
+  require owner.fields.has(name)
+
+  spec field = owner.fields[name]
+  claim @options.pointer_size <= field.offset and field.offset + field.size <= owner.body.size
+  claim if at < later {
+    are_apart(
+      parts[at].offset + field.offset,
+      field.size,
+      parts[later].offset,
+      @classes[parts[later].class].body.size,
+    )
+  }
+
+  prove owner.has_its_pointer(@classes, @options.pointer_size)
+  @part_follows(class, at, later)
+  if later - at < owner.body.part_count { @part_has_its_body(parts[at].class, later - at) }
+}
+
+// `primaries_share_a_pointer`, for any part of an object.
+internal proof fn Layouts.pointer_follows(self, class: ClassId, at: Int, later: Int) {
+  require @has_part(class, at) and @has_part(class, later) and at <= later
+
+  spec parts = @classes[class].parts
+  spec owner = @classes[parts[at].class]
+  claim owner.depth < owner.body.part_count and owner.body.size >= @options.pointer_size
+  claim if later - at <= owner.depth {
+    parts[later].offset == parts[at].offset
+      and @classes[parts[later].class].depth == owner.depth - (later - at)
+  } else {
+    parts[later].offset >= parts[at].offset + @options.pointer_size
+  }
+
+  @part_follows(class, at, later)
+  @primaries_share_a_pointer(parts[at].class, min(later - at, owner.body.part_count - 1))
+}

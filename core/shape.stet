@@ -1,0 +1,112 @@
+// What's true of every layout. Only claims and proofs use this file.
+
+part of layout
+
+// A layout agrees with those of its bases, which are among `classes`.
+spec fn Layout.is_sound(self, classes: [Layout], pointer_size: Int) -> Bool {
+  opaque
+
+  @has_each_shared_base_once()
+    and @has_its_bodies(classes)
+    and @has_its_shared_bodies(classes)
+    and @has_its_pointer(classes, pointer_size)
+}
+
+spec fn Layout.has_each_shared_base_once(self) -> Bool {
+  every base, _ in @shared_bases { @parts_of(base).size == 1 }
+}
+
+// Every base is inside the object, and the unshared ones come before the class's own fields.
+spec fn Layout.has_its_bodies(self, classes: [Layout]) -> Bool {
+  are_placed(classes, @parts, @size)
+    and are_placed(classes, @parts[..@body.part_count], @fields_start)
+}
+
+spec fn Layout.has_its_shared_bodies(self, classes: [Layout]) -> Bool {
+  every at, part in @parts {
+    if part.shared_base is some(base) {
+      @shared_bases.get(base) is some(found) and is_in_body(classes, base, found.part, at)
+    }
+  }
+}
+
+// The class uses its primary parent's table pointer, or else has room for one of its own.
+spec fn Layout.has_its_pointer(self, classes: [Layout], pointer_size: Int) -> Bool {
+  @fields_start >= pointer_size
+    and if @depth == 0 {
+      every at in 1..@parts.size { @parts[at].offset >= pointer_size }
+    } else {
+      @parts[1].offset == 0
+        and classes.get(Int(@parts[1].class)) is some(parent)
+        and @depth == parent.depth + 1
+    }
+}
+
+spec fn is_whole(part: Part) -> Bool {
+  part.offset == 0 and part.child is none and part.shared_base is none
+}
+
+spec fn is_in_body(classes: [Layout], class: ClassId, start: Int, at: Int) -> Bool {
+  classes.get(Int(class)) is some(layout) and start <= at < start + layout.body.part_count
+}
+
+// Each part after the first is of an earlier class, has that class's body, and ends by `end`.
+spec fn are_placed(classes: [Layout], parts: [Part], end: Int) -> Bool {
+  every at in 1..parts.size {
+    parts[at].class < parts[0].class
+      and classes.get(Int(parts[at].class)) is some(base)
+      and parts[at].offset + base.body.size <= end
+      and at + base.body.part_count <= parts.size
+      and has_body_at(parts, at, base)
+  }
+}
+
+// A part is followed by the others in its body, and any later ones lie beyond that.
+spec fn has_body_at(parts: [Part], at: Int, base: Layout) -> Bool {
+  opaque
+
+  0 <= at < parts.size
+    and every later in at..parts.size { follows(parts[later], parts[at], base, later - at) }
+}
+
+// Where a part has to be, if it's listed `distance` places after `root`, whose layout is `base`.
+internal spec fn follows(part: Part, root: Part, base: Layout, distance: Int) -> Bool {
+  if 0 <= distance < base.body.part_count {
+    is_copy(part, base.parts[distance], root)
+  } else {
+    part.offset >= root.offset + base.body.size
+  }
+}
+
+spec fn is_copy(part: Part, original: Part, root: Part) -> Bool {
+  part.class == original.class
+    and part.offset == root.offset + original.offset
+    and part.shared_base == root.shared_base
+}
+
+spec fn is_copying(parts: [Part], before: [Part], base: Layout, root: Part) -> Bool {
+  before.size <= parts.size <= before.size + base.body.part_count and every at, part in parts {
+    if at < before.size {
+      part == before[at]
+    } else {
+      is_copy(part, base.parts[at - before.size], root)
+    }
+  }
+}
+
+spec fn adds_body(parts: [Part], before: [Part], base: Layout, root: Part) -> Bool {
+  parts.size == before.size + base.body.part_count and is_copying(parts, before, base, root)
+}
+
+internal spec fn are_apart(start: Int, size: Int, other_start: Int, other_size: Int) -> Bool {
+  start + size <= other_start or other_start + other_size <= start
+}
+
+spec fn are_apart_within(fields: Map<Text, PlacedField>, start: Int, end: Int) -> Bool {
+  every _, field in fields { start <= field.offset and field.offset + field.size <= end }
+    and every name, field in fields {
+      every other_name, other in fields {
+        name == other_name or are_apart(field.offset, field.size, other.offset, other.size)
+      }
+    }
+}
