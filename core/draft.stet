@@ -12,6 +12,7 @@ type Draft {
 }
   claim @parts.size > 0 and is_whole(@parts[0]) and Int(@parts[0].class) == @layouts.classes.size
   claim are_placed(@layouts.classes, @parts, @space.used)
+  claim is_alignment(@space.align) and are_aligned(@layouts.classes, @parts, @space.align)
   claim every base, at in @shared_parts {
     @parts.get(at) is some(part) and part.class == base and part.shared_base == base
   }
@@ -37,6 +38,7 @@ fn Draft.new(layouts: Layouts, name: Str) -> Draft {
 spec fn Draft.extends(self, earlier: Draft) -> Bool {
   identical(@layouts, earlier.layouts)
     and earlier.space.used <= @space.used
+    and earlier.space.align <= @space.align
     and earlier.parts.size <= @parts.size
     and every at, part in @parts {
       if at < earlier.parts.size {
@@ -137,6 +139,7 @@ fn Draft.place_body(edit self, base: ClassId, child: u32, is_shared: Bool) -> u3
   root = Part { class: base, offset, child, shared_base: if is_shared { base } else { none } }
   push_body(edit @parts, layout, root)
   proof a_copy_is_placed(@layouts, old @parts, old @space.used, @parts, root)
+  proof a_copy_is_aligned(@layouts, old @parts, @parts, root, @space.align)
   if is_shared { @shared_parts[base] = start }
   start
 }
@@ -193,11 +196,14 @@ fn Draft.place_inherited_shared(edit self, class: ClassId, start: u32) {
 }
 
 fn Draft.place_fields(edit self, fields: [Field]) -> Map<Text, PlacedField> {
-  claim @space.used >= old @space.used
+  claim @space.used >= old @space.used and @space.align >= old @space.align
   claim if succeeds { are_apart_within(result, old @space.used, @space.used) }
+  claim if succeeds { are_all_placed(fields, result, @space.align) }
 
   var placed = Map<Text, PlacedField>()
-  for field in fields {
+  for done, field in fields {
+    invariant @space.align >= old @space.align
+      and are_all_placed(fields[..done], placed, @space.align)
     invariant @space.used >= old @space.used
       and are_apart_within(placed, old @space.used, @space.used)
 
@@ -216,6 +222,12 @@ fn Draft.place_fields(edit self, fields: [Field]) -> Map<Text, PlacedField> {
   placed
 }
 
+spec fn are_all_placed(fields: [Field], placed: Map<Text, PlacedField>, strictest: Int) -> Bool {
+  every field in fields {
+    is_placed(field, placed) and is_alignment(field.align) and field.align <= strictest
+  }
+}
+
 fn Draft.check_room(self, more_parts: Size) {
   if @layouts.options.max_parts is some(most) and @parts.size + more_parts > most {
     fail Refusal { reason: :too_many_parts, class: @name }
@@ -223,7 +235,9 @@ fn Draft.check_room(self, more_parts: Size) {
 }
 
 fn Draft.reserve(edit self, size: Int, align: Int) -> Size {
-  claim @space.used >= old @space.used
+  proved require is_alignment(align)
+  claim @space.used >= old @space.used and @space.align >= old @space.align
+  claim if succeeds { is_aligned(result, align) and @space.align >= align }
   claim if succeeds { result >= old @space.used and @space.used == result + size }
   claim if succeeds and old @space.used == 0 { result == 0 }
 

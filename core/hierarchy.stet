@@ -22,6 +22,8 @@ pub fn Hierarchy.new(options: Options = Options {}) -> Hierarchy {
 pub fn Hierarchy.add(edit self, class: Class) -> ClassId fails Refusal {
   claim if fails { identical(self, old self) }
 
+  claim if succeeds { @layout(result).has_fields(class.fields) }
+
   // Its shared bases are just its shared parents, and its parents' shared bases.
   claim if succeeds {
     every base: ClassId {

@@ -9,6 +9,7 @@
 
 part directory, draft, shape, proofs/layout
 
+import ./alignment { is_aligned, is_alignment }
 import ./declaration { Class, Field, Options, Parent }
 import ./refusal { InheritancePath, Reason, Refusal }
 import ./space { Space }
@@ -52,6 +53,8 @@ pub type Layout {
   }
   claim @fields_start <= @body.size <= @size
     and are_apart_within(@fields, @fields_start, @body.size)
+  claim is_alignment(@body.align) and is_alignment(@align) and @body.align <= @align
+  claim is_aligned(@size, @align)
   claim every at, part in @parts {
     if at < @body.part_count {
       part.shared_base is none
@@ -121,7 +124,7 @@ internal spec fn Layouts.shares(self, parents: [Parent], base: ClassId) -> Bool 
 
 // Returns the layout that the class would have if it were added next.
 internal fn Layouts.lay_out(self, class: Class) -> Layout fails Refusal {
-  claim if succeeds { @can_add(result) }
+  claim if succeeds { @can_add(result) and result.has_fields(class.fields) }
   claim if succeeds {
     every base: ClassId {
       result.shared_bases.has(base) == @shares(class.parents, base)
@@ -158,6 +161,16 @@ internal fn Layouts.lay_out(self, class: Class) -> Layout fails Refusal {
 
   prove layout.parts[..body.part_count] == unshared.parts
   prove layout.has_its_bodies(@classes)
+  prove layout.has_its_alignments(@classes, @options.pointer_size) by {
+    if primary is some(parent) {
+      prove @classes[parent].has_its_alignments(@classes, @options.pointer_size)
+    }
+  }
+
+  prove every field in class.fields { is_aligned(body.align, field.align) } by {
+    alignment.stricter_is_aligned(body.align, field.align)
+  }
+
   prove layout.has_its_shared_bodies(@classes)
   prove layout.has_its_pointer(@classes, @options.pointer_size)
 

@@ -1,5 +1,6 @@
 // The rules that hold of every Hierarchy, whichever classes it has.
 
+import ./alignment { is_aligned }
 import ./hierarchy { Hierarchy }
 import ./layout { ClassId, are_apart }
 
@@ -9,6 +10,26 @@ pub proof fn a_shared_base_appears_once(classes: Hierarchy, class: ClassId) {
 
   spec object = classes.layout(class)
   claim every base, _ in object.shared_bases { object.parts_of(base).size == 1 }
+}
+
+// If an object is aligned, so is each part. `Hierarchy.add` says that its fields then are too.
+pub proof fn every_part_is_aligned(classes: Hierarchy, class: ClassId, at: Int, start: Int) {
+  require classes.has_part(class, at)
+
+  spec layouts = classes.tables.layouts
+  spec object = layouts.classes[class]
+
+  require is_aligned(start, object.align)
+
+  spec address = start + object.parts[at].offset
+  spec align = layouts.classes[object.parts[at].class].body.align
+  claim is_aligned(address, align) and is_aligned(address, layouts.options.pointer_size)
+
+  layouts.part_is_aligned(class, at)
+  alignment.stricter_is_aligned(object.align, align)
+  alignment.stays_aligned(start, object.align, object.parts[at].offset, align)
+  alignment.stricter_is_aligned(align, layouts.options.pointer_size)
+  alignment.stays_aligned(address, align, 0, layouts.options.pointer_size)
 }
 
 // Some bytes of an object.

@@ -8,6 +8,7 @@ spec fn Layout.is_sound(self, classes: [Layout], pointer_size: Int) -> Bool {
 
   @has_each_shared_base_once()
     and @has_its_bodies(classes)
+    and @has_its_alignments(classes, pointer_size)
     and @has_its_shared_bodies(classes)
     and @has_its_pointer(classes, pointer_size)
 }
@@ -20,6 +21,33 @@ spec fn Layout.has_each_shared_base_once(self) -> Bool {
 spec fn Layout.has_its_bodies(self, classes: [Layout]) -> Bool {
   are_placed(classes, @parts, @size)
     and are_placed(classes, @parts[..@body.part_count], @fields_start)
+}
+
+spec fn Layout.has_its_alignments(self, classes: [Layout], pointer_size: Int) -> Bool {
+  @body.align >= pointer_size
+    and are_aligned(classes, @parts, @align)
+    and are_aligned(classes, @parts[..@body.part_count], @body.align)
+}
+
+spec fn are_aligned(classes: [Layout], parts: [Part], strictest: Int) -> Bool {
+  every at in 1..parts.size {
+    classes.get(Int(parts[at].class)) is some(base)
+      and is_aligned(parts[at].offset, base.body.align)
+      and base.body.align <= strictest
+  }
+}
+
+// Each field has the size that was declared, and is aligned wherever the class's body is.
+internal spec fn Layout.has_fields(self, fields: [Field]) -> Bool {
+  every field in fields {
+    is_placed(field, @fields) and is_aligned(@body.align, field.align)
+  }
+}
+
+spec fn is_placed(field: Field, fields: Map<Text, PlacedField>) -> Bool {
+  fields.get(field.name) is some(placed)
+    and placed.size == field.size
+    and is_aligned(placed.offset, field.align)
 }
 
 spec fn Layout.has_its_shared_bodies(self, classes: [Layout]) -> Bool {

@@ -31,6 +31,52 @@ proof fn a_copy_is_placed(layouts: Layouts, before: [Part], used: Int, parts: [P
   }
 }
 
+proof fn a_copy_is_aligned(
+  layouts: Layouts,
+  before: [Part],
+  parts: [Part],
+  root: Part,
+  strictest: Int,
+) {
+  require layouts.has(root.class)
+
+  spec base = layouts.classes[root.class]
+
+  require are_aligned(layouts.classes, before, strictest) and adds_body(parts, before, base, root)
+  require is_aligned(root.offset, base.body.align) and base.body.align <= strictest
+
+  claim are_aligned(layouts.classes, parts, strictest)
+
+  prove every at in before.size..parts.size {
+    layouts.classes.get(Int(parts[at].class)) is some(inner)
+      and is_aligned(parts[at].offset, inner.body.align)
+      and inner.body.align <= strictest
+  } by {
+    original = base.parts[at - before.size]
+    layouts.part_is_aligned(root.class, at - before.size)
+    align = layouts.classes[original.class].body.align
+    alignment.stricter_is_aligned(base.body.align, align)
+    alignment.stays_aligned(root.offset, base.body.align, original.offset, align)
+  }
+}
+
+// `are_aligned` for one part, which may be the first.
+internal proof fn Layouts.part_is_aligned(self, class: ClassId, at: Int) {
+  require @has_part(class, at)
+
+  spec object = @classes[class]
+  spec align = @classes[object.parts[at].class].body.align
+  claim is_aligned(object.parts[at].offset, align)
+    and @options.pointer_size <= align <= object.align
+  claim if at < object.body.part_count { align <= object.body.align }
+
+  prove object.has_its_alignments(@classes, @options.pointer_size)
+  prove @classes[object.parts[at].class].has_its_alignments(@classes, @options.pointer_size)
+  if at < object.body.part_count {
+    prove object.parts[..object.body.part_count][at] == object.parts[at]
+  }
+}
+
 proof fn an_old_body_stays(
   before: [Part],
   parts: [Part],
