@@ -32,3 +32,7 @@ pub data Class {
 internal fn Options.max_object_size(self) -> Size {
   if @pointer_size == 4 { (1 << 31) - 1 } else { 1 << 56 }
 }
+
+internal spec fn Options.allows(self, part_count: Int) -> Bool {
+  if @max_parts is some(most) { part_count <= most } else { true }
+}

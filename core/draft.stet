@@ -5,12 +5,13 @@ part of layout
 // An object whose layout is being decided. Its placing methods return positions in `parts`.
 type Draft {
   layouts: read Layouts,
-  name: Str,
+  class: read Class,
   space: Space,
   parts: List<Part>,
   shared_parts: Map<ClassId, u32> = Map(),
 }
   claim @parts.size > 0 and is_whole(@parts[0]) and Int(@parts[0].class) == @layouts.classes.size
+  claim @layouts.options.allows(@parts.size)
   claim are_placed(@layouts.classes, @parts, @space.used)
   claim is_alignment(@space.align) and are_aligned(@layouts.classes, @parts, @space.align)
   claim every base, at in @shared_parts {
@@ -22,21 +23,20 @@ type Draft {
     }
   }
 
-fn Draft.new(layouts: Layouts, name: Str) -> Draft {
-  draft = Draft {
+fn Draft.new(layouts: Layouts, class: Class) -> Draft {
+  check_part_count(layouts.options, class, 1)
+  Draft {
     layouts,
-    name,
+    class,
     space: Space.new(layouts.options.max_object_size()),
     parts: [Part { class: layouts.next_id(), offset: 0 }],
   }
-
-  draft.check_room(0)
-  draft
 }
 
 // Whether this draft has only added to an earlier one, after the bytes that that had used.
 spec fn Draft.extends(self, earlier: Draft) -> Bool {
   identical(@layouts, earlier.layouts)
+    and identical(@class, earlier.class)
     and earlier.space.used <= @space.used
     and earlier.space.align <= @space.align
     and earlier.parts.size <= @parts.size
@@ -133,7 +133,7 @@ fn Draft.place_body(edit self, base: ClassId, child: u32, is_shared: Bool) -> u3
   }
 
   layout = @layouts.classes[base]
-  @check_room(layout.body.part_count)
+  check_part_count(@layouts.options, @class, @parts.size + layout.body.part_count)
   offset = @reserve(layout.body.size, layout.body.align)
   start = u32(@parts.size)
   root = Part { class: base, offset, child, shared_base: if is_shared { base } else { none } }
@@ -208,11 +208,11 @@ fn Draft.place_fields(edit self, fields: [Field]) -> Map<Text, PlacedField> {
       and are_apart_within(placed, old @space.used, @space.used)
 
     if placed.has(field.name) {
-      fail Refusal { reason: :duplicate_field, class: @name, name: field.name }
+      fail Refusal { reason: :duplicate_field, class: @class.name, name: field.name }
     }
 
     if field.size < 0 or not field.align.is_power_of_two() {
-      fail Refusal { reason: :invalid_field, class: @name, name: field.name }
+      fail Refusal { reason: :invalid_field, class: @class.name, name: field.name }
     }
 
     offset = @reserve(field.size, field.align)
@@ -228,9 +228,11 @@ spec fn are_all_placed(fields: [Field], placed: Map<Text, PlacedField>, strictes
   }
 }
 
-fn Draft.check_room(self, more_parts: Size) {
-  if @layouts.options.max_parts is some(most) and @parts.size + more_parts > most {
-    fail Refusal { reason: :too_many_parts, class: @name }
+fn check_part_count(options: Options, class: Class, count: Int) {
+  claim succeeds == options.allows(count)
+
+  if options.max_parts is some(most) and count > most {
+    fail Refusal { reason: :too_many_parts, class: class.name }
   }
 }
 
@@ -241,5 +243,5 @@ fn Draft.reserve(edit self, size: Int, align: Int) -> Size {
   claim if succeeds { result >= old @space.used and @space.used == result + size }
   claim if succeeds and old @space.used == 0 { result == 0 }
 
-  @space.reserve(size, align) else fail Refusal { reason: :too_large, class: @name }
+  @space.reserve(size, align) else fail Refusal { reason: :too_large, class: @class.name }
 }

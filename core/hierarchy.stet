@@ -14,6 +14,8 @@ import ./table
 pub type Hierarchy { pub readonly tables: Tables, methods: Methods, ids: Map<Text, ClassId> }
 
 pub fn Hierarchy.new(options: Options = Options {}) -> Hierarchy {
+  claim result.tables.layouts.options == options
+
   Hierarchy { tables: Tables.new(Layouts.new(options)), methods: Methods.new(), ids: Map() }
 }
 
@@ -21,8 +23,11 @@ pub fn Hierarchy.new(options: Options = Options {}) -> Hierarchy {
 // changes.
 pub fn Hierarchy.add(edit self, class: Class) -> ClassId fails Refusal {
   claim if fails { identical(self, old self) }
+  claim @tables.layouts.options == old @tables.layouts.options
+  claim (old @tables.layouts.classes).is_prefix_of(@tables.layouts.classes)
 
   claim if succeeds { @layout(result).has_fields(class.fields) }
+  claim if succeeds { @tables.layouts.options.allows(@layout(result).parts.size) }
 
   // Its shared bases are just its shared parents, and its parents' shared bases.
   claim if succeeds {

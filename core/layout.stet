@@ -125,6 +125,7 @@ internal spec fn Layouts.shares(self, parents: [Parent], base: ClassId) -> Bool 
 // Returns the layout that the class would have if it were added next.
 internal fn Layouts.lay_out(self, class: Class) -> Layout fails Refusal {
   claim if succeeds { @can_add(result) and result.has_fields(class.fields) }
+  claim if succeeds { @options.allows(result.parts.size) }
   claim if succeeds {
     every base: ClassId {
       result.shared_bases.has(base) == @shares(class.parents, base)
@@ -134,7 +135,7 @@ internal fn Layouts.lay_out(self, class: Class) -> Layout fails Refusal {
   @check_parents(class)
   primary = class.parents.first_where(parent => not parent.is_shared)?.class
 
-  var draft = Draft.new(self, class.name)
+  var draft = Draft.new(self, class)
   if primary is none {
     _ = draft.reserve(@options.pointer_size, @options.pointer_size)
   }
