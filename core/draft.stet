@@ -12,6 +12,7 @@ type Draft {
 }
   claim @parts.size > 0 and is_whole(@parts[0]) and Int(@parts[0].class) == @layouts.classes.size
   claim @layouts.options.allows(@parts.size)
+  claim are_linked(@layouts.classes, @parts, @class.parents)
   claim are_placed(@layouts.classes, @parts, @space.used)
   claim is_alignment(@space.align) and are_aligned(@layouts.classes, @parts, @space.align)
   claim every base, at in @shared_parts {
@@ -55,10 +56,11 @@ spec fn Draft.adds_shared_bases_to(self, earlier: Draft) -> Bool {
 }
 
 // Returns where each parent's body begins, or none for one that's shared.
-fn Draft.place_unshared_parents(edit self, parents: [Parent]) -> List<u32?> {
+fn Draft.place_unshared_parents(edit self) -> List<u32?> {
+  spec parents = old @class.parents
   proved require @parts.size == 1
   claim if succeeds { @extends(old self) and @shared_parts.is_empty() }
-  claim if succeeds { are_starts(result, parents) }
+  claim if succeeds { are_starts(result, parents, @parts) }
   claim if succeeds
       and old @space.used == 0
       and parents.first_where(parent => not parent.is_shared) is some(primary) {
@@ -67,8 +69,10 @@ fn Draft.place_unshared_parents(edit self, parents: [Parent]) -> List<u32?> {
 
   var starts = List<u32?>()
   spec primary = parents.find_where(parent => not parent.is_shared) else parents.size
-  for at, parent in parents {
-    invariant @extends(old self) and @shared_parts.is_empty() and are_starts(starts, parents[..at])
+  for at, parent in @class.parents {
+    invariant @extends(old self)
+      and @shared_parts.is_empty()
+      and are_starts(starts, parents[..at], @parts)
     invariant if at <= primary {
       @parts.size == 1 and @space.used == old @space.used
     } else {
@@ -89,20 +93,31 @@ fn Draft.place_unshared_parents(edit self, parents: [Parent]) -> List<u32?> {
   starts
 }
 
-spec fn are_starts(starts: [u32?], parents: [Parent]) -> Bool {
-  starts.size == parents.size
-    and every at, parent in parents { parent.is_shared == (starts[at] is none) }
+spec fn are_starts(starts: [u32?], parents: [Parent], parts: [Part]) -> Bool {
+  starts.size == parents.size and every at, parent in parents {
+    match starts[at] {
+      none => parent.is_shared
+      some(start) =>
+        not parent.is_shared and 0 < start < parts.size and parts[start].class == parent.class
+    }
+  }
 }
 
-fn Draft.place_shared_bases(edit self, parents: [Parent], starts: [u32?]) {
-  proved require @shared_parts.is_empty() and are_starts(starts, parents)
+fn Draft.place_shared_bases(edit self, starts: [u32?]) {
+  spec parents = old @class.parents
+  proved require @shared_parts.is_empty() and are_starts(starts, parents, @parts)
+  claim if succeeds {
+    every parent in parents { @layouts.has(parent.class) }
+  }
+
   claim if succeeds { @adds_shared_bases_to(old self) }
   claim if succeeds {
     every base: ClassId { @shared_parts.has(base) == @layouts.shares(parents, base) }
   }
 
-  for at, parent in parents {
+  for at, parent in @class.parents {
     invariant @adds_shared_bases_to(old self)
+    invariant every done in 0..at { @layouts.has(parents[done].class) }
     invariant every base: ClassId {
       @shared_parts.has(base) == @layouts.shares(parents[..at], base)
     }
@@ -116,6 +131,7 @@ fn Draft.place_shared_bases(edit self, parents: [Parent], starts: [u32?]) {
 // compiled for the base work on this part.
 fn Draft.place_body(edit self, base: ClassId, child: u32, is_shared: Bool) -> u32 {
   proved require not @shared_parts.has(base)
+  proved require is_parent_of(@layouts.classes, @parts, @class.parents, base, child)
   claim if succeeds {
     @extends(old self)
       and result == old @parts.size
@@ -140,6 +156,7 @@ fn Draft.place_body(edit self, base: ClassId, child: u32, is_shared: Bool) -> u3
   push_body(edit @parts, layout, root)
   proof a_copy_is_placed(@layouts, old @parts, old @space.used, @parts, root)
   proof a_copy_is_aligned(@layouts, old @parts, @parts, root, @space.align)
+  proof a_copy_is_linked(@layouts, old @parts, @parts, root, @class.parents)
   if is_shared { @shared_parts[base] = start }
   start
 }
@@ -147,10 +164,12 @@ fn Draft.place_body(edit self, base: ClassId, child: u32, is_shared: Bool) -> u3
 // Adds `root`, which is a part of the given layout's class, and then the others in its body.
 fn push_body(edit parts: List<Part>, layout: Layout, root: Part) {
   claim adds_body(parts, old parts, layout, root)
+    and moves_links(parts, old parts.size, layout, root)
 
   start = u32(parts.size)
   for done, part in layout.parts[..layout.body.part_count] {
     invariant parts.size == start + done and is_copying(parts, old parts, layout, root)
+    invariant moves_links(parts, start, layout, root)
 
     parts.push(Part {
       class: part.class,
@@ -163,11 +182,14 @@ fn push_body(edit parts: List<Part>, layout: Layout, root: Part) {
 
 // Places a shared base's body, unless it's there already.
 fn Draft.place_shared(edit self, base: ClassId, child: u32) -> u32 {
+  proved require is_parent_of(@layouts.classes, @parts, @class.parents, base, child)
+
   @shared_parts.get(base) else @place_body(base, child, is_shared: true)
 }
 
 // Places the shared bases of a parent whose own body begins at the part `start`.
 fn Draft.place_inherited_shared(edit self, class: ClassId, start: u32) {
+  proved require 0 < start < @parts.size and @parts[start].class == class
   claim if succeeds { @adds_shared_bases_to(old self) }
   claim if succeeds {
     @layouts.classes.get(Int(class)) is some(parent) and every base: ClassId {
@@ -191,17 +213,28 @@ fn Draft.place_inherited_shared(edit self, class: ClassId, start: u32) {
       some(earlier) => @shared_parts[earlier] + (child_there - parent.shared_bases[earlier].part)
     }
 
+    prove 0 < child < @parts.size and @parts[child].class == parent.parts[child_there].class by {
+      if parent.parts[child_there].shared_base is some(earlier) {
+        @layouts.part_is_in_its_shared_base(class, child_there)
+        prove has_body_at(@parts, @shared_parts[earlier], @layouts.classes[earlier])
+      } else {
+        prove has_body_at(@parts, start, parent)
+      }
+    }
+
+    proof @layouts.part_is_a_parent_of_its_child(class, found.part)
     _ = @place_shared(base, child)
   }
 }
 
-fn Draft.place_fields(edit self, fields: [Field]) -> Map<Text, PlacedField> {
+fn Draft.place_fields(edit self) -> Map<Text, PlacedField> {
+  spec fields = old @class.fields
   claim @space.used >= old @space.used and @space.align >= old @space.align
   claim if succeeds { are_apart_within(result, old @space.used, @space.used) }
   claim if succeeds { are_all_placed(fields, result, @space.align) }
 
   var placed = Map<Text, PlacedField>()
-  for done, field in fields {
+  for done, field in @class.fields {
     invariant @space.align >= old @space.align
       and are_all_placed(fields[..done], placed, @space.align)
     invariant @space.used >= old @space.used

@@ -26,7 +26,7 @@ pub fn Hierarchy.add(edit self, class: Class) -> ClassId fails Refusal {
   claim @tables.layouts.options == old @tables.layouts.options
   claim (old @tables.layouts.classes).is_prefix_of(@tables.layouts.classes)
 
-  claim if succeeds { @layout(result).has_fields(class.fields) }
+  claim if succeeds { @layout(result).is_of(class) }
   claim if succeeds { @tables.layouts.options.allows(@layout(result).parts.size) }
 
   // Its shared bases are just its shared parents, and its parents' shared bases.
@@ -75,7 +75,9 @@ pub fn Hierarchy.upcast(self, from: ClassId, to: ClassId) -> Upcast fails Refusa
     match object.parts_of(to).size {
       0 => fails Refusal { reason: :not_a_base, .. }
       1 => succeeds
-      else => fails Refusal { reason: :ambiguous_cast, .. }
+      else => fails refusal
+        and refusal.reason == :ambiguous_cast
+        and @tables.layouts.names_paths(refusal, object, object.parts_of(to))
     }
   }
 

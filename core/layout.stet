@@ -7,7 +7,7 @@
 // An object is its class's body, and then the body of each shared base, in the order that a
 // depth-first walk of the parents first meets them.
 
-part directory, draft, shape, proofs/layout
+part directory, draft, paths, shape, proofs/layout
 
 import ./alignment { is_aligned, is_alignment }
 import ./declaration { Class, Field, Options, Parent }
@@ -41,11 +41,13 @@ pub type Layout {
   pub readonly shared_bases: Map<ClassId, SharedBase>,
   // The parts again, by class and then by offset.
   directory: List<Entry>,
+  parents: ProofOnly<List<Parent>>,
   // Where the table pointer and the unshared parents end.
   fields_start: ProofOnly<Size>,
 }
   claim 1 <= @body.part_count <= @parts.size
   claim is_whole(@parts[0]) and is_directory(@directory, @parts)
+  claim every at in 1..@parts.size { @parts[at].child is some(child) and child < at }
   claim if @depth == 0 {
     @primary is none
   } else {
@@ -124,7 +126,7 @@ internal spec fn Layouts.shares(self, parents: [Parent], base: ClassId) -> Bool 
 
 // Returns the layout that the class would have if it were added next.
 internal fn Layouts.lay_out(self, class: Class) -> Layout fails Refusal {
-  claim if succeeds { @can_add(result) and result.has_fields(class.fields) }
+  claim if succeeds { @can_add(result) and result.is_of(class) }
   claim if succeeds { @options.allows(result.parts.size) }
   claim if succeeds {
     every base: ClassId {
@@ -140,11 +142,11 @@ internal fn Layouts.lay_out(self, class: Class) -> Layout fails Refusal {
     _ = draft.reserve(@options.pointer_size, @options.pointer_size)
   }
 
-  starts = draft.place_unshared_parents(class.parents)
+  starts = draft.place_unshared_parents()
   spec unshared = draft
-  fields = draft.place_fields(class.fields)
+  fields = draft.place_fields()
   body = Body { size: draft.space.used, align: draft.space.align, part_count: draft.parts.size }
-  draft.place_shared_bases(class.parents, starts)
+  draft.place_shared_bases(starts)
 
   layout = Layout {
     name: class.name,
@@ -157,10 +159,12 @@ internal fn Layouts.lay_out(self, class: Class) -> Layout fails Refusal {
     shared_bases: @number_slots(draft.shared_parts, primary),
     directory: directory_of(draft.parts),
     parts: draft.parts,
+    parents: proof_only(class.parents),
     fields_start: proof_only(unshared.space.used),
   }
 
   prove layout.parts[..body.part_count] == unshared.parts
+  prove layout.has_its_parents(@classes)
   prove layout.has_its_bodies(@classes)
   prove layout.has_its_alignments(@classes, @options.pointer_size) by {
     if primary is some(parent) {
@@ -179,29 +183,6 @@ internal fn Layouts.lay_out(self, class: Class) -> Layout fails Refusal {
   prove layout.has_each_shared_base_once()
   proof unfold layout.is_sound(@classes, @options.pointer_size)
   layout
-}
-
-// Names the paths to some parts that compete. The layout's own class needn't have been added yet.
-internal fn Layouts.conflict(
-  self,
-  layout: Layout,
-  reason: Reason,
-  name: Str,
-  parts: [u32],
-) -> Refusal {
-  Refusal { reason, class: layout.name, name, paths: parts.map(part => @path_to(layout, part)) }
-}
-
-fn Layouts.path_to(self, layout: Layout, part: u32) -> InheritancePath {
-  var path = List<Text>(), at = part
-  while layout.parts[at].child is some(child) {
-    path.push(@classes[layout.parts[at].class].name)
-    at = child
-  }
-
-  path.push(layout.name)
-  path.reverse()
-  path
 }
 
 fn Layouts.check_parents(self, class: Class) {

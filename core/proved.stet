@@ -2,14 +2,39 @@
 
 import ./alignment { is_aligned }
 import ./hierarchy { Hierarchy }
-import ./layout { ClassId, are_apart }
+import ./layout { ClassId, lists }
 
-// `Hierarchy.add` says which bases are shared.
-pub proof fn a_shared_base_appears_once(classes: Hierarchy, class: ClassId) {
-  require classes.has(class)
+// If any part's class has a shared parent, the object has exactly one copy of that parent.
+pub proof fn a_shared_base_appears_once(classes: Hierarchy, class: ClassId, at: Int) {
+  require classes.has_part(class, at)
 
   spec object = classes.layout(class)
   claim every base, _ in object.shared_bases { object.parts_of(base).size == 1 }
+  claim every parent in classes.layout(object.parts[at].class).declared_parents() {
+    if parent.is_shared { object.parts_of(parent.class).size == 1 }
+  }
+
+  classes.tables.layouts.sharing_is_inherited(class, at)
+}
+
+// The route that a refusal names ends at its part, and each step is to a declared parent.
+pub proof fn a_path_follows_the_declarations(classes: Hierarchy, class: ClassId, at: Int) {
+  require classes.has_part(class, at)
+  decreases at
+
+  spec layouts = classes.tables.layouts
+  spec object = layouts.classes[class]
+  spec path = [class] + object.route_to(at)
+  claim path.last() == object.parts[at].class
+  claim every step in 1..path.size {
+    layouts.has(path[step - 1])
+      and lists(layouts.classes[path[step - 1]].declared_parents(), path[step])
+  }
+
+  if object.parts[at].child is some(child) {
+    a_path_follows_the_declarations(classes, class, child)
+    layouts.part_is_a_parent_of_its_child(class, at)
+  }
 }
 
 // If an object is aligned, so is each part. `Hierarchy.add` says that its fields then are too.

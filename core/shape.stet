@@ -7,6 +7,7 @@ spec fn Layout.is_sound(self, classes: [Layout], pointer_size: Int) -> Bool {
   opaque
 
   @has_each_shared_base_once()
+    and @has_its_parents(classes)
     and @has_its_bodies(classes)
     and @has_its_alignments(classes, pointer_size)
     and @has_its_shared_bodies(classes)
@@ -16,6 +17,49 @@ spec fn Layout.is_sound(self, classes: [Layout], pointer_size: Int) -> Bool {
 spec fn Layout.has_each_shared_base_once(self) -> Bool {
   every base, _ in @shared_bases { @parts_of(base).size == 1 }
 }
+
+// Each part is a parent of its child, and whatever a parent shares is shared here too.
+spec fn Layout.has_its_parents(self, classes: [Layout]) -> Bool {
+  are_linked(classes, @parts, @parents) and every parent in @parents {
+    (not parent.is_shared or @shared_bases.has(parent.class))
+      and classes.get(Int(parent.class)) is some(base)
+      and @has_shared_bases_of(base)
+  }
+}
+
+internal spec fn Layout.has_shared_bases_of(self, other: Layout) -> Bool {
+  every base, _ in other.shared_bases { @shared_bases.has(base) }
+}
+
+// `parents` are those of the first part's class, which may not be among `classes` yet.
+spec fn are_linked(classes: [Layout], parts: [Part], parents: [Parent]) -> Bool {
+  every at in 1..parts.size {
+    parts[at].child is some(child)
+      and child < at
+      and is_parent_of(classes, parts, parents, parts[at].class, child)
+  }
+}
+
+spec fn is_parent_of(
+  classes: [Layout],
+  parts: [Part],
+  parents: [Parent],
+  base: ClassId,
+  child: Int,
+) -> Bool {
+  if child == 0 { return lists(parents, base) }
+  parts.get(child) is some(part)
+    and classes.get(Int(part.class)) is some(layout)
+    and lists(layout.parents, base)
+}
+
+internal spec fn lists(parents: [Parent], class: ClassId) -> Bool {
+  opaque
+
+  any parent in parents { parent.class == class }
+}
+
+internal spec fn Layout.declared_parents(self) -> [Parent] { @parents }
 
 // Every base is inside the object, and the unshared ones come before the class's own fields.
 spec fn Layout.has_its_bodies(self, classes: [Layout]) -> Bool {
@@ -38,8 +82,8 @@ spec fn are_aligned(classes: [Layout], parts: [Part], strictest: Int) -> Bool {
 }
 
 // Each field has the size that was declared, and is aligned wherever the class's body is.
-internal spec fn Layout.has_fields(self, fields: [Field]) -> Bool {
-  every field in fields {
+internal spec fn Layout.is_of(self, class: Class) -> Bool {
+  @name == class.name and @parents == class.parents and every field in class.fields {
     is_placed(field, @fields) and is_aligned(@body.align, field.align)
   }
 }
@@ -124,6 +168,16 @@ spec fn is_copying(parts: [Part], before: [Part], base: Layout, root: Part) -> B
 
 spec fn adds_body(parts: [Part], before: [Part], base: Layout, root: Part) -> Bool {
   parts.size == before.size + base.body.part_count and is_copying(parts, before, base, root)
+}
+
+// In a body that's copied to `start`, each part has the copy of its child.
+spec fn moves_links(parts: [Part], start: Size, base: Layout, root: Part) -> Bool {
+  every at in start..parts.size {
+    base.parts.get(at - start) is some(original) and match original.child {
+      none => parts[at].child == root.child
+      some(child) => parts[at].child is some(moved) and moved == start + child
+    }
+  }
 }
 
 internal spec fn are_apart(start: Int, size: Int, other_start: Int, other_size: Int) -> Bool {

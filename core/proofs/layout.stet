@@ -205,3 +205,77 @@ internal proof fn Layouts.pointer_follows(self, class: ClassId, at: Int, later: 
   @part_follows(class, at, later)
   @primaries_share_a_pointer(parts[at].class, min(later - at, owner.body.part_count - 1))
 }
+
+proof fn a_copy_is_linked(
+  layouts: Layouts,
+  before: [Part],
+  parts: [Part],
+  root: Part,
+  parents: [Parent],
+) {
+  require layouts.has(root.class) and 0 < before.size <= 1 << 56
+
+  spec base = layouts.classes[root.class]
+
+  require adds_body(parts, before, base, root) and moves_links(parts, before.size, base, root)
+  require are_linked(layouts.classes, before, parents)
+  require root.child is some(child)
+    and is_parent_of(layouts.classes, before, parents, root.class, child)
+
+  claim are_linked(layouts.classes, parts, parents)
+
+  prove every at in before.size + 1..parts.size {
+    parts[at].child is some(child)
+      and child < at
+      and is_parent_of(layouts.classes, parts, parents, parts[at].class, child)
+  } by {
+    layouts.part_is_a_parent_of_its_child(root.class, at - before.size)
+  }
+}
+
+internal proof fn Layouts.part_is_a_parent_of_its_child(self, class: ClassId, at: Int) {
+  require @has_part(class, at) and at > 0
+
+  spec parts = @classes[class].parts
+  claim parts[at].child is some(child)
+    and child < at
+    and lists(@classes[parts[child].class].parents, parts[at].class)
+
+  prove @classes[class].has_its_parents(@classes)
+}
+
+internal proof fn Layouts.part_is_in_its_shared_base(self, class: ClassId, at: Int) {
+  require @has_part(class, at)
+
+  spec object = @classes[class]
+  claim if object.parts[at].shared_base is some(base) {
+    object.shared_bases.get(base) is some(found)
+      and is_in_body(@classes, base, found.part, at)
+      and is_copy(object.parts[at], @classes[base].parts[at - found.part], object.parts[found.part])
+  }
+
+  prove object.has_its_shared_bodies(@classes)
+  if object.parts[at].shared_base is some(base) {
+    @part_follows(class, object.shared_bases[base].part, at)
+  }
+}
+
+// An object shares whatever any of its parts does.
+internal proof fn Layouts.sharing_is_inherited(self, class: ClassId, at: Int) {
+  require @has_part(class, at)
+  decreases at
+
+  spec object = @classes[class]
+  spec owner = @classes[object.parts[at].class]
+  claim object.has_shared_bases_of(owner)
+  claim every parent in owner.parents {
+    if parent.is_shared { object.shared_bases.has(parent.class) }
+  }
+
+  prove owner.has_its_parents(@classes)
+  if object.parts[at].child is some(child) {
+    @part_is_a_parent_of_its_child(class, at)
+    @sharing_is_inherited(class, child)
+    prove @classes[object.parts[child].class].has_its_parents(@classes)
+  }
+}
