@@ -67,6 +67,7 @@ pub type Layout {
   claim every base, found in @shared_bases {
     @parts.get(found.part) is some(part) and part.class == base and part.shared_base == base
   }
+  claim are_numbered(@shared_bases, @shared_bases.size)
 
 // What a class takes up inside another. Its size isn't padded, so a child can use the tail.
 pub data Body { size: Size, align: Size, part_count: Size }
@@ -213,18 +214,43 @@ fn Layouts.number_slots(
   shared_parts: Map<ClassId, u32>,
   primary: ClassId?,
 ) -> Map<ClassId, SharedBase> {
-  claim every base: ClassId { result.get(base)?.part == shared_parts.get(base) }
+  proved require if primary is some(parent) {
+    @has(parent) and every base, _ in @classes[parent].shared_bases { shared_parts.has(base) }
+  }
 
-  var bases = Map<ClassId, SharedBase>()
-  var next_slot = primary.map(parent => parent.shared_bases.size) else 0
+  claim every base: ClassId { result.get(base)?.part == shared_parts.get(base) }
+  claim are_numbered(result, result.size)
+  claim if primary is some(parent) { keeps_slots(result, @classes[parent].shared_bases) }
+
+  no_bases = Map<ClassId, SharedBase>()
+  inherited = if primary is some(parent) { parent.shared_bases } else { no_bases }
+
+  var bases = Map<ClassId, SharedBase>(), next_slot = inherited.size
+  spec var numbered = SpecMap.of(inherited)
   for base, part in shared_parts {
-    if primary is some(parent) and parent.shared_bases.get(base) is some(inherited) {
-      bases[base] = SharedBase { part, slot: inherited.slot }
+    invariant every key: ClassId {
+      bases.get(key)?.part == if _rest.has(key) { none } else { shared_parts.get(key) }
+    }
+
+    invariant numbered.size() == next_slot >= inherited.size and are_numbered(bases, next_slot)
+    invariant every key: ClassId { numbered.has(key) == (inherited.has(key) or bases.has(key)) }
+    invariant every key, found in bases {
+      if inherited.get(key) is some(kept) {
+        found.slot == kept.slot
+      } else {
+        found.slot >= inherited.size
+      }
+    }
+
+    if inherited.get(base) is some(kept) {
+      bases[base] = SharedBase { part, slot: kept.slot }
     } else {
       bases[base] = SharedBase { part, slot: next_slot }
+      spec numbered = numbered.with_entry(base, bases[base])
       next_slot += 1
     }
   }
 
+  prove numbered.size() <= bases.size
   bases
 }

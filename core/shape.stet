@@ -111,7 +111,22 @@ spec fn Layout.has_its_pointer(self, classes: [Layout], pointer_size: Int) -> Bo
       @parts[1].offset == 0
         and classes.get(Int(@parts[1].class)) is some(parent)
         and @depth == parent.depth + 1
+        and keeps_slots(@shared_bases, parent.shared_bases)
     }
+}
+
+// Each shared base has a slot to itself, among the first `count`.
+internal spec fn are_numbered(bases: Map<ClassId, SharedBase>, count: Int) -> Bool {
+  every base, found in bases {
+    found.slot < count and every other, its in bases { other == base or its.slot != found.slot }
+  }
+}
+
+internal spec fn keeps_slots(
+  bases: Map<ClassId, SharedBase>,
+  inherited: Map<ClassId, SharedBase>,
+) -> Bool {
+  every base, found in inherited { bases.get(base) is some(kept) and kept.slot == found.slot }
 }
 
 spec fn is_whole(part: Part) -> Bool {

@@ -149,7 +149,9 @@ internal proof fn Layouts.primaries_share_a_pointer(self, class: ClassId, at: In
   spec part = object.parts[at]
   claim object.depth < object.body.part_count and object.body.size >= @options.pointer_size
   claim if at <= object.depth {
-    part.offset == 0 and @classes[part.class].depth == object.depth - at
+    part.offset == 0
+      and @classes[part.class].depth == object.depth - at
+      and keeps_slots(object.shared_bases, @classes[part.class].shared_bases)
   } else {
     part.offset >= @options.pointer_size
   }
@@ -198,6 +200,7 @@ internal proof fn Layouts.pointer_follows(self, class: ClassId, at: Int, later: 
   claim if later - at <= owner.depth {
     parts[later].offset == parts[at].offset
       and @classes[parts[later].class].depth == owner.depth - (later - at)
+      and keeps_slots(owner.shared_bases, @classes[parts[later].class].shared_bases)
   } else {
     parts[later].offset >= parts[at].offset + @options.pointer_size
   }
