@@ -18,6 +18,11 @@ pub spec fn Layout.parts_of(self, class: ClassId) -> [Int] {
   range_list(0, @parts.size).filter(at => @parts[at].class == class)
 }
 
+// Whether an object has a part of the given class at an offset.
+pub spec fn Layout.has_copy(self, class: ClassId, offset: Int) -> Bool {
+  any part in @parts { part.class == class and part.offset == offset }
+}
+
 // Finds the parts of an object that are of the given class, by offset.
 internal inline fn Layout.copies(self, class: ClassId) -> [Entry] {
   claim result.map(entry => Int(entry.part)) == @parts_of(class)

@@ -16,15 +16,14 @@ pub type Hierarchy { pub readonly tables: Tables, methods: Methods, ids: Map<Tex
 pub fn Hierarchy.new(options: Options = Options {}) -> Hierarchy {
   claim result.tables.layouts.options == options
 
-  Hierarchy { tables: Tables.new(Layouts.new(options)), methods: Methods.new(), ids: Map() }
+  Hierarchy { tables: Tables.new(options), methods: Methods.new(), ids: Map() }
 }
 
 // Lays out a class and makes its tables. Nothing about the classes that were added before it
 // changes.
 pub fn Hierarchy.add(edit self, class: Class) -> ClassId fails Refusal {
   claim if fails { identical(self, old self) }
-  claim @tables.layouts.options == old @tables.layouts.options
-  claim (old @tables.layouts.classes).is_prefix_of(@tables.layouts.classes)
+  claim @extends(old self)
 
   claim if succeeds { @layout(result).is_of(class) }
   claim if succeeds { @tables.layouts.options.allows(@layout(result).parts.size) }
@@ -48,12 +47,24 @@ pub fn Hierarchy.add(edit self, class: Class) -> ClassId fails Refusal {
   new_methods = @methods.declare(class, id, primary_slots)
 
   var new_tables = table.tables_for(@tables.layouts, new_layout, @tables.next_number())
+  spec empty = new_tables
   overrides.fill_slots(edit new_tables, class, new_layout, new_methods, @tables, @methods)
+  proof table.slots_are_independent(
+    new_tables,
+    empty,
+    new_layout,
+    @tables.layouts.with_class(new_layout),
+  )
 
   @tables.add_class(new_layout, new_tables)
   @methods.add_class(new_methods)
   @ids[class.name] = id
   id
+}
+
+// Whether this has the options and the layouts of an earlier Hierarchy, and perhaps more classes.
+pub spec fn Hierarchy.extends(self, earlier: Hierarchy) -> Bool {
+  @tables.layouts.extends(earlier.tables.layouts)
 }
 
 pub spec fn Hierarchy.has(self, class: ClassId) -> Bool { @tables.layouts.has(class) }

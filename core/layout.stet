@@ -97,18 +97,29 @@ internal fn Layouts.next_id(self) -> ClassId { ClassId(@classes.size) }
 internal fn Layouts.push(edit self, take layout: Layout) {
   proved require @can_add(layout)
 
-  prove every each in @classes + [layout] {
-    each.is_sound(@classes + [layout], @options.pointer_size)
-  } by {
-    each.stays_sound(@classes, @options.pointer_size, layout)
-  }
+  claim identical(self, (old self).with_class(layout))
 
-  proof unfold layout.is_sound(@classes, @options.pointer_size)
+  proof @all_stay_sound(layout)
   @classes.push(layout)
+}
+
+internal spec fn Layouts.with_class(self, layout: Layout) -> Layouts {
+  require @can_add(layout)
+
+  proof @all_stay_sound(layout)
+
+  Layouts { options: @options, classes: @classes + [layout] }
 }
 
 internal spec fn Layouts.can_add(self, layout: Layout) -> Bool {
   Int(layout.parts[0].class) == @classes.size and layout.is_sound(@classes, @options.pointer_size)
+}
+
+// Whether these have every layout that `earlier` has, unchanged.
+internal spec fn Layouts.extends(self, earlier: Layouts) -> Bool {
+  @options == earlier.options
+    and earlier.classes.size <= @classes.size
+    and every n, layout in earlier.classes { identical(@classes[n], layout) }
 }
 
 internal spec fn Layouts.has(self, class: ClassId) -> Bool { Int(class) < @classes.size }

@@ -11,7 +11,7 @@ import ./lookup
 import ./method { Methods, NewMethods, Selector }
 import ./refusal { Refusal }
 import ./runtime { Tables }
-import ./table { Slot, Table }
+import ./table { Slot, Table, differ_only_in_slots }
 
 // The parts of a new class that could override a shared base's method, as positions in its `parts`.
 type Overriders {
@@ -29,13 +29,19 @@ internal fn fill_slots(
   tables: Tables,
   methods: Methods,
 ) fails Refusal {
+  claim differ_only_in_slots(new_tables, old new_tables)
+
   overriders = Overriders.new(tables.layouts, methods, layout)
 
   // The new tables are in the same order as the bodies that they're for.
   var next = if layout.primary is none { 1 } else { 0 }
   for base in bodies(class, layout) {
+    invariant differ_only_in_slots(new_tables, old new_tables)
+
     is_shared = layout.shared_bases.has(base)
     for inherited in body_tables(tables, base) {
+      invariant differ_only_in_slots(new_tables, old new_tables)
+
       edit table = new_tables[next]
       next += 1
 

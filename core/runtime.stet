@@ -4,19 +4,28 @@
 // Nothing here knows an object's class except from its bytes. Those may hold anything, so each
 // table pointer is checked as it's read.
 
+part proofs/runtime
+
+import ./declaration { Options }
 import ./layout { ClassId, Entry, Layout, Layouts }
 import ./lookup { FieldAccess, Upcast }
 import ./method { Call, MethodId }
 import ./refusal { Refusal }
-import ./table { Table }
+import ./table { Table, are_tables_of }
 
 // All that's needed at run time: each class's layout, as its type information, and its tables.
 pub type Tables {
-  internal layouts: Layouts,
+  internal readonly layouts: Layouts,
   all: List<Table> = [],
   // The tables of class n are `all[starts[n]..starts[n + 1]]`.
   starts: List<u32> = [0],
 }
+  claim @starts.size == @layouts.classes.size + 1 and @starts[@layouts.classes.size] == @all.size
+  claim every n in 0..@layouts.classes.size { @starts[n] <= @starts[n + 1] <= @all.size }
+  claim every n, object in @layouts.classes {
+    are_tables_of(@all[@starts[n]..@starts[n + 1]], object, @layouts)
+  }
+  claim every n, table in @all { table.number == n + 1 and table.is_sound(@layouts) }
 
 // The method that a call runs, and the address to pass it, which is a part of that method's class.
 pub data Target { method: MethodId, at: Int }
@@ -33,13 +42,23 @@ pub BadAddress is Shown {
   }
 }
 
-internal fn Tables.new(take layouts: Layouts) -> Tables { Tables { layouts } }
+internal fn Tables.new(options: Options) -> Tables { Tables { layouts: Layouts.new(options) } }
 
 internal fn Tables.next_number(self) -> u32 { u32(@all.size + 1) }
 
 internal fn Tables.add_class(edit self, take layout: Layout, take tables: List<Table>) {
   proved require @layouts.can_add(layout)
 
+  spec grown = (old @layouts).with_class(old layout)
+
+  proved require are_tables_of(tables, layout, grown)
+  proved require every n, table in tables {
+    table.number == @all.size + 1 + n and table.is_sound(grown)
+  }
+
+  claim identical(@layouts, grown)
+
+  proof @all_stay_sound(layout)
   @layouts.push(layout)
   @all.append(tables)
   @starts.push(u32(@all.size))

@@ -115,6 +115,10 @@ spec fn Layout.has_its_pointer(self, classes: [Layout], pointer_size: Int) -> Bo
     }
 }
 
+internal spec fn Layout.shared_offset(self, base: ClassId) -> Int? {
+  @parts[(try @shared_bases.get(base)).part].offset
+}
+
 // Each shared base has a slot to itself, among the first `count`.
 internal spec fn are_numbered(bases: Map<ClassId, SharedBase>, count: Int) -> Bool {
   every base, found in bases {

@@ -282,3 +282,14 @@ internal proof fn Layouts.sharing_is_inherited(self, class: ClassId, at: Int) {
     prove @classes[object.parts[child].class].has_its_parents(@classes)
   }
 }
+
+proof fn Layouts.all_stay_sound(self, new: Layout) {
+  require @can_add(new)
+  claim every layout in @classes + [new] {
+    layout.is_sound(@classes + [new], @options.pointer_size)
+  } by {
+    layout.stays_sound(@classes, @options.pointer_size, new)
+  }
+
+  claim every part in new.parts { Int(part.class) <= @classes.size }
+}
