@@ -6,12 +6,12 @@
 
 part proofs/runtime
 
-import ./declaration { Options }
+import ./declaration { Options, PointerSize }
 import ./layout { ClassId, Entry, Layout, Layouts }
 import ./lookup { FieldAccess, Upcast }
 import ./method { Call, MethodId }
 import ./refusal { Refusal }
-import ./table { Table, are_tables_of }
+import ./table { Table, are_in_order, are_tables_of }
 
 // All that's needed at run time: each class's layout, as its type information, and its tables.
 pub type Tables {
@@ -69,11 +69,42 @@ pub fn Tables.of(self, class: ClassId) -> [Table] {
   @all[@starts[Int(class)]..@starts[Int(class) + 1]]
 }
 
+// Whether the buffer has an object of a class at `start`. Its fields may hold anything.
+pub spec fn Tables.holds(self, memory: [u8], start: Int, class: ClassId) -> Bool {
+  @layouts.has(class)
+    and 0 <= start <= memory.size - @layouts.classes[class].size
+    and every table in @of(class) {
+      points_to(memory, start + table.offset, table, @layouts.options.pointer_size)
+    }
+}
+
+spec fn points_to(memory: [u8], at: Int, table: Table, pointer_size: PointerSize) -> Bool {
+  0 <= at <= memory.size - pointer_size
+    and every n in 0..pointer_size { memory[at + n] == pointer_byte(table, n) }
+}
+
+spec fn pointer_byte(table: Table, n: Int) -> u8 {
+  if 0 <= n < 4 { table.number.le_bytes()[n] } else { 0 }
+}
+
+// Whether all of an object's bytes are zero, apart from its table pointers.
+spec fn is_blank(object: [u8], tables: [Table]) -> Bool {
+  every at, byte in object {
+    byte == 0 or any table in tables { table.offset <= at < table.offset + 4 }
+  }
+}
+
 // Builds an object at an address, with zeros in its fields and padding.
 pub fn Tables.build(self, edit memory: [u8], at: Int, class: ClassId) fails BadAddress {
   spec size = @layouts.classes[class].size
 
-  claim if fails { memory == old memory } else { 0 <= at and at + size <= memory.size }
+  claim succeeds == (0 <= at <= memory.size - size and at % @layouts.classes[class].align == 0)
+  claim if fails {
+    memory == old memory
+  } else {
+    @holds(memory, at, class) and is_blank(memory[at..at + size], @of(class))
+  }
+
   claim every other in 0..memory.size {
     at <= other < at + size or memory[other] == (old memory)[other]
   }
@@ -82,27 +113,51 @@ pub fn Tables.build(self, edit memory: [u8], at: Int, class: ClassId) fails BadA
   if not 0 <= at <= memory.size - layout.size { fail :out_of_bounds(at) }
   if at & (layout.align - 1) != 0 { fail :misaligned(at) }
 
-  edit object = memory[at..at + layout.size]
-  object.fill(0)
-  write_pointers(edit object, @of(class))
+  memory[at..at + layout.size].fill(0)
+  @write_pointers(edit memory, at, class)
 }
 
 // Builds an object at the first aligned address after the buffer's end, and returns that address.
 pub fn Tables.append(self, edit memory: List<u8>, class: ClassId) -> Int {
+  spec align = @layouts.classes[class].align
+
   claim result >= old memory.size and memory.size == result + @layouts.classes[class].size
+  claim result % align == 0 and result < old memory.size + align
+  claim @holds(memory, result, class) and is_blank(memory[result..], @of(class))
   claim every other in 0..old memory.size { memory[other] == (old memory)[other] }
 
   layout = @layouts.classes[class]
   at = memory.size.round_up(layout.align)
   memory.grow_to(at + layout.size, 0)
-  write_pointers(edit memory[at..], @of(class))
+  @write_pointers(edit memory, at, class)
   at
 }
 
-// The object is all zeros and pointers are little-endian, so the high half of an 8-byte one is
-// already right.
-fn write_pointers(edit object: [u8], tables: [Table]) {
-  for table in tables { object.store_le32(table.offset, table.number) }
+// Turns zeros into an object.
+fn Tables.write_pointers(self, edit memory: [u8], at: Int, class: ClassId) {
+  proved require @layouts.has(class)
+
+  spec end = at + @layouts.classes[class].size
+
+  proved require 0 <= at and end <= memory.size and every n in at..end { memory[n] == 0 }
+  claim @holds(memory, at, class) and is_blank(memory[at..end], @of(class))
+  claim every other in 0..memory.size { at <= other < end or memory[other] == (old memory)[other] }
+
+  tables = @of(class)
+  proof @pointers_fit(class)
+  for done, table in tables {
+    invariant every n in 0..done {
+      points_to(memory, at + tables[n].offset, tables[n], @layouts.options.pointer_size)
+    }
+
+    invariant every other in 0..memory.size {
+      memory[other] == (old memory)[other]
+        or any n in 0..done { tables[n].offset <= other - at < tables[n].offset + 4 }
+    }
+
+    // Pointers are little-endian, so the high half of an 8-byte one is already right.
+    memory.store_le32(at + table.offset, table.number)
+  }
 }
 
 // Returns the table of the part at an address, which has to be of the given class. The table says
