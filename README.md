@@ -68,13 +68,16 @@ A class keeps a record and at most one table for each of its parts. Each table h
 `Options.max_parts` limits the parts of one object, which stops the doubling. It isn't a limit on memory or time. With a `max_parts` of n, one class can still have n tables with n(n - 1)/2 shared offsets among them, at 8 bytes each, and a refusal can name up to n paths of up to n names. If you don't trust the classes, also limit how many there are, how many fields and methods each has, and how long their names are.
 
 ## What's proved, and what's tested
-Proved:
-- A class that's refused leaves the Hierarchy as it was.
-- `build` changes no byte outside its object, and none at all if it fails. `append` leaves the buffer's earlier bytes alone.
-- The allocator that places fields and parents gives each the first aligned offset after the one before, and refuses only what's over the size limit. That the layout uses it correctly is only tested.
-- Whatever the bytes hold, a table that `table_at` returns lists the class that was asked for, and by that table's offset and size the whole object is inside the buffer. That it accepts every real part is only tested.
+These are proved for every Hierarchy, of the calls that return. The claims are in core/proved.stet, and on the functions that they name.
+- **A shared base appears once.** If any part's class has a shared parent, the object has exactly one copy of it. Where there would also be an unshared copy, `add` checks for that on every call and refuses the class.
+- **If a cast to a base and back gives an answer, it's the original address.** That's so from any part of any object that `build` or `append` made, whatever its fields hold, even if the upcast was compiled before the object's class was added. From a shared base that several copies of the class lead to, it never gives one. That it does in every other case is only tested.
+- **An ambiguous cast is refused.** `upcast` succeeds just when the base has one copy. If it has several, the refusal has a path to each, and each step of a path is to a declared parent.
+- **Nothing overlaps.** Every field has its declared size. Fields and table pointers are aligned, inside their object, and clear of each other.
+- `build` and `append` write table pointers and zeros, and leave the buffer's other bytes alone. `build` is refused just when the object wouldn't fit or be aligned, and then writes nothing.
+- Whatever the bytes hold, a table that `table_at` returns is for the class that was asked for, and its whole object is inside the buffer. `upcast` and `cast` give a part of the right class in that object.
+- No object has more than `max_parts` parts. Adding a class changes no earlier layout, and a refused one changes nothing.
 
-Only tested: that a shared base appears once, that nothing overlaps, that a cast to a base and back returns the same offset, that a call runs the right override, and that just the ambiguous cases are refused, with the right paths.
+Only tested: that a call runs the right override, that competing overrides and ambiguous names are refused, that a path is the first in declaration order, and that `add` accepts every valid class and gives it all of its unshared parts. The indexes into a table's `shared_offsets` and `slots` are checked at run time, and that no bytes make those checks fail is only tested.
 - Every cast, call and field is compared with a plain model (tests/model.tests), on random hierarchies and on every choice of shared and unshared parents among four classes.
 - About 17,000 sizes, offsets, casts and calls are compared with g++, and so are the classes refused for competing overrides. That's skipped where there's no g++.
 - Damaged buffers and very large hierarchies have tests of their own.

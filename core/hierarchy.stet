@@ -86,9 +86,7 @@ pub fn Hierarchy.upcast(self, from: ClassId, to: ClassId) -> Upcast fails Refusa
     match object.parts_of(to).size {
       0 => fails Refusal { reason: :not_a_base, .. }
       1 => succeeds
-      else => fails refusal
-        and refusal.reason == :ambiguous_cast
-        and @tables.layouts.names_paths(refusal, object, object.parts_of(to))
+      else => fails refusal and @tables.layouts.names_copies(refusal, object, to)
     }
   }
 

@@ -19,7 +19,34 @@ pub type FieldAccess {
   pub readonly size: Size,
 }
 
+// Whether these steps lead to the part at a position in the layout of `from`.
+internal spec fn Upcast.leads_to(self, layout: Layout, at: Int) -> Bool {
+  layout.parts.get(at) is some(part) and part.class == @to and match part.shared_base {
+    none => @shared_slot is none and @offset == part.offset
+    some(base) => layout.shared_bases.get(base) is some(found)
+      and @shared_slot == found.slot
+      and @offset == part.offset - layout.parts[found.part].offset
+  }
+}
+
+internal spec fn Upcast.is_for(self, layouts: Layouts) -> Bool {
+  layouts.classes.get(Int(@from)) is some(layout)
+    and any at in 0..layout.parts.size { @leads_to(layout, at) }
+}
+
+internal spec fn FieldAccess.is_for(self, layouts: Layouts, name: Str) -> Bool {
+  @upcast.is_for(layouts)
+    and layouts.classes.get(Int(@upcast.to)) is some(owner)
+    and owner.fields.get(name) is some(placed)
+    and @offset == placed.offset
+    and @size == placed.size
+}
+
 internal fn upcast(layouts: Layouts, from: ClassId, to: ClassId) -> Upcast fails Refusal {
+  claim if succeeds {
+    result.from == from and result.to == to and result.is_for(layouts)
+  }
+
   match layouts.classes[from].copies(to) {
     [] => fail Refusal { reason: :not_a_base, class: from.name, name: to.name }
     [only] => upcast_to_part(layouts, from, only.part)
@@ -28,6 +55,8 @@ internal fn upcast(layouts: Layouts, from: ClassId, to: ClassId) -> Upcast fails
 }
 
 internal fn field(layouts: Layouts, class: ClassId, name: Str) -> FieldAccess fails Refusal {
+  claim if succeeds { result.upcast.from == class and result.is_for(layouts, name) }
+
   match declarers(layouts, class, base => base.fields.has(name)) {
     [] => fail Refusal { reason: :no_such_field, class: class.name, name }
     [part] => {
@@ -40,6 +69,8 @@ internal fn field(layouts: Layouts, class: ClassId, name: Str) -> FieldAccess fa
 }
 
 internal fn upcast_to_part(layouts: Layouts, from: ClassId, at: u32) -> Upcast {
+  claim result.from == from and layouts.has(from) and result.leads_to(layouts.classes[from], at)
+
   layout = layouts.classes[from]
   part = layout.parts[at]
   base = part.shared_base

@@ -40,6 +40,13 @@ internal spec fn Layouts.names_paths(self, refusal: Refusal, layout: Layout, par
     and every n, part in parts { refusal.paths[n] == @names_on_route(layout, part) }
 }
 
+// Whether a cast was refused as ambiguous, with a path to each copy of `to`.
+internal spec fn Layouts.names_copies(self, refusal: Refusal, layout: Layout, to: ClassId) -> Bool {
+  opaque
+
+  refusal.reason == :ambiguous_cast and @names_paths(refusal, layout, layout.parts_of(to))
+}
+
 spec fn Layouts.names_on_route(self, layout: Layout, at: Int) -> [Text] {
   [layout.name] + layout.route_to(at).map(base => @classes.get(Int(base))?.name else "")
 }

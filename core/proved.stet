@@ -3,6 +3,8 @@
 import ./alignment { is_aligned }
 import ./hierarchy { Hierarchy }
 import ./layout { ClassId, lists }
+import ./refusal { Refusal }
+import ./runtime { position_of_base }
 
 // If any part's class has a shared parent, the object has exactly one copy of that parent.
 pub proof fn a_shared_base_appears_once(classes: Hierarchy, class: ClassId, at: Int) {
@@ -15,6 +17,54 @@ pub proof fn a_shared_base_appears_once(classes: Hierarchy, class: ClassId, at: 
   }
 
   classes.tables.layouts.sharing_is_inherited(class, at)
+}
+
+// If a cast to a base and back gives an answer, it's the original address. That's so for any part
+// of any object, even if the upcast was compiled before that object's class was added. There's no
+// answer from a shared base that several copies of the part's class lead to.
+pub proof fn a_cast_to_a_base_and_back_returns(
+  earlier: Hierarchy,
+  classes: Hierarchy,
+  memory: [u8],
+  start: Int,
+  class: ClassId,
+  at: Int,
+  base: ClassId,
+) {
+  spec tables = classes.tables
+
+  require classes.extends(earlier)
+    and classes.has_part(class, at)
+    and tables.holds(memory, start, class)
+
+  spec object = tables.layouts.classes[class]
+  spec from = object.parts[at].class
+  spec address = start + object.parts[at].offset
+
+  claim if earlier.upcast(from, base) returns upcast
+      and tables.upcast(memory, address, upcast) returns there
+      and tables.cast(memory, there, base, from) returns back {
+    back == address and (upcast.shared_slot is none or object.parts_of(from).size == 1)
+  }
+
+  if earlier.upcast(from, base) returns upcast {
+    owner = tables.layouts.classes[from]
+    prove upcast.is_for(tables.layouts)
+    if range_list(0, owner.parts.size).find_where(n => upcast.leads_to(owner, n)) is some(found) {
+      tables.a_part_has_its_table(memory, start, class, at)
+      if tables.table_named(memory, address, from) is some(table) {
+        tables.steps_work_anywhere(table, upcast, at, found)
+      }
+
+      position = position_of_base(tables.layouts, class, at, found) else 0
+      prove if tables.upcast(memory, address, upcast) returns there {
+        there == start + object.parts[position].offset
+      }
+
+      tables.layouts.part_has_its_body(from, found)
+      tables.the_way_back(memory, start, class, at, position, upcast.shared_slot is not none)
+    }
+  }
 }
 
 // The route that a refusal names ends at its part, and each step is to a declared parent.

@@ -160,6 +160,20 @@ fn Tables.write_pointers(self, edit memory: [u8], at: Int, class: ClassId) {
   }
 }
 
+// The table whose number is at an address, if it lists the class and its object is in the buffer.
+internal spec fn Tables.table_named(self, memory: [u8], at: Int, class: ClassId) -> Table? {
+  opaque
+
+  claim if result is some(table) { table.classes.has(class) and table.is_sound(@layouts) }
+
+  size = @layouts.options.pointer_size
+  if not 0 <= at <= memory.size - size { return none }
+  number = if size == 8 { Int(memory.load_le64(at)) } else { Int(memory.load_le32(at)) }
+  table = try @all.get(number - 1)
+  is_listed = table.classes.get((try @layouts.classes.get(Int(class))).depth) == class
+  if is_listed and 0 <= at - table.offset <= memory.size - table.object_size { table } else { none }
+}
+
 // Returns the table of the part at an address, which has to be of the given class. The table says
 // what the whole object is, and where it starts.
 pub inline fn Tables.table_at(self, memory: [u8], at: Int, class: ClassId) -> read Table
@@ -168,6 +182,12 @@ pub inline fn Tables.table_at(self, memory: [u8], at: Int, class: ClassId) -> re
 
   claim if succeeds {
     result.classes.has(class) and 0 <= at - result.offset <= memory.size - result.object_size
+  }
+
+  claim if succeeds { result.is_sound(@layouts) }
+  claim match @table_named(memory, at, class) {
+    some(named) => succeeds and result == named
+    none => fails
   }
 
   pointer = if @layouts.options.pointer_size == 8 {
@@ -185,7 +205,13 @@ pub inline fn Tables.table_at(self, memory: [u8], at: Int, class: ClassId) -> re
 
 // Given the address of an `upcast.from` part, returns that of its `upcast.to` part.
 pub fn Tables.upcast(self, memory: [u8], at: Int, upcast: Upcast) -> Int fails BadAddress {
-  at + distance(@table_at(memory, at, upcast.from), upcast)
+  claim if upcast.is_for(@layouts) and @table_named(memory, at, upcast.from) is some(table) {
+    succeeds and @layouts.classes[table.object].has_copy(upcast.to, result - at + table.offset)
+  }
+
+  table = @table_at(memory, at, upcast.from)
+  proof if upcast.is_for(@layouts) { @an_upcast_finds_its_base(table, upcast) }
+  at + distance(table, upcast)
 }
 
 // Given the address of a part, returns that of one of its fields.
@@ -209,7 +235,37 @@ pub fn Tables.dispatch(self, memory: [u8], at: Int, call: Call) -> Target fails 
 // inherits from this part. If that doesn't single one out, the cast is refused.
 pub fn Tables.cast(self, memory: [u8], at: Int, from: ClassId, to: ClassId) -> Int?
     fails BadAddress | Refusal {
+  claim if succeeds and @table_named(memory, at, from) is some(table) {
+    object = @layouts.classes[table.object]
+    match result {
+      none => object.parts_of(to).is_empty()
+      some(found) => object.has_copy(to, found - at + table.offset)
+    }
+  }
+
+  claim if @table_named(memory, at, from) is some(table) {
+    if from == to {
+      succeeds and result == at
+    } else if @layouts.classes[table.object].parts_of(to).size <= 1 {
+      succeeds
+    } else if @layouts.classes[from].parts_of(to).is_empty() {
+      if succeeds {
+        result is some(found) and 0 <= at - found < @layouts.classes[to].body.size
+      } else {
+        fails Refusal(refusal) and @has_no_heir(table, to, refusal)
+      }
+    } else {
+      owner = @layouts.classes[from]
+      if owner.parts_of(to).size == 1 {
+        succeeds
+      } else {
+        fails Refusal(refusal) and @layouts.names_copies(refusal, owner, to)
+      }
+    }
+  }
+
   table = @table_at(memory, at, from)
+  prove table.suits(from, @layouts.classes[table.object], @layouts)
   object = @layouts.classes[table.object]
   match object.copies(to) {
     [] => none
@@ -219,13 +275,41 @@ pub fn Tables.cast(self, memory: [u8], at: Int, from: ClassId, to: ClassId) -> I
 }
 
 fn Tables.distance_to_copy(self, table: Table, from: ClassId, to: ClassId, copies: [Entry]) -> Int {
+  proved require table.is_sound(@layouts) and table.classes.has(from)
+
+  spec object = @layouts.classes[table.object]
+
+  proved require copies.map(entry => Int(entry.part)) == object.parts_of(to)
+  claim if succeeds { object.has_copy(to, table.offset + result) }
+  claim if from == to { succeeds and result == 0 }
+  claim if @layouts.classes[from].parts_of(to).size == 1 { succeeds }
+  claim if @layouts.classes[from].parts_of(to).size > 1 {
+    fails refusal and @layouts.names_copies(refusal, @layouts.classes[from], to)
+  }
+
+  claim if @layouts.classes[from].parts_of(to).is_empty() {
+    if succeeds {
+      0 <= -result < @layouts.classes[to].body.size
+    } else {
+      fails refusal and @has_no_heir(table, to, refusal)
+    }
+  }
+
+  proof @layouts.a_class_has_one_of_itself(from)
   if not @layouts.classes[from].copies(to).is_empty() {
-    return distance(table, lookup.upcast(@layouts, from, to))
+    upcast = lookup.upcast(@layouts, from, to)
+    proof @an_upcast_finds_its_base(table, upcast)
+    return distance(table, upcast)
   }
 
   // Copies never overlap, so only the last one that starts by here can have this part in its body.
   // If the part is in a shared base instead, every copy inherits from it, or none does.
   parts = @layouts.classes[table.object].parts
+  prove every n, entry in copies {
+    entry.part == object.parts_of(to)[n] and parts[entry.part].class == to
+  }
+
+  proof @layouts.parts_are_in_order(table.object)
   started = copies.partition_point(entry => parts[entry.part].offset <= table.offset)
   if copies[..started].last() is some(entry) {
     offset_in_body = table.offset - parts[entry.part].offset
@@ -235,7 +319,23 @@ fn Tables.distance_to_copy(self, table: Table, from: ClassId, to: ClassId, copie
   fail lookup.ambiguous_cast(@layouts, table.object, to)
 }
 
+// Whether no `to` part has the table's pointer in its body, and a refusal names each of them.
+spec fn Tables.has_no_heir(self, table: Table, to: ClassId, refusal: Refusal) -> Bool {
+  @layouts.classes.get(Int(table.object)) is some(object)
+    and @layouts.classes.get(Int(to)) is some(heir)
+    and @layouts.names_copies(refusal, object, to)
+    and every part in object.parts {
+      part.class != to or not 0 <= table.offset - part.offset < heir.body.size
+    }
+}
+
 inline fn distance(table: Table, upcast: Upcast) -> Int {
   slot = upcast.shared_slot else return upcast.offset
   table.shared_offsets[slot] + upcast.offset
+}
+
+// This is none if the table lacks the slot.
+internal spec fn exact_distance(table: Table, upcast: Upcast) -> Int? {
+  slot = upcast.shared_slot else return upcast.offset
+  (try table.shared_offsets.get(slot)) + upcast.offset
 }

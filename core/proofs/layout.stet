@@ -293,3 +293,45 @@ proof fn Layouts.all_stay_sound(self, new: Layout) {
 
   claim every part in new.parts { Int(part.class) <= @classes.size }
 }
+
+internal proof fn Layouts.parts_are_in_order(self, class: ClassId) {
+  require @has(class)
+
+  spec parts = @classes[class].parts
+
+  claim every later in 0..parts.size {
+    every at in 0..later { parts[at].offset <= parts[later].offset }
+  } by {
+    @pointer_follows(class, at, later)
+  }
+}
+
+internal proof fn Layouts.a_class_has_one_of_itself(self, class: ClassId) {
+  require @has(class)
+  claim @classes[class].parts_of(class) == [0]
+  claim every part in @classes[class].parts { part.class <= class }
+
+  prove @classes[class].has_its_bodies(@classes)
+}
+
+// A part's body has no other part of the same class, and none of a later one.
+internal proof fn Layouts.a_body_has_only_bases(self, class: ClassId, outer: Int, inner: Int) {
+  require @has_part(class, outer) and @has_part(class, inner)
+
+  spec parts = @classes[class].parts
+  spec body = @classes[parts[outer].class].body
+
+  require parts[inner].class <= parts[outer].class
+  require 0 <= parts[inner].offset - parts[outer].offset < body.size
+
+  claim outer <= inner < outer + body.part_count
+  claim inner == outer or parts[inner].class < parts[outer].class
+  claim parts[inner].shared_base == parts[outer].shared_base
+
+  (first, last) = (min(outer, inner), max(outer, inner))
+  @part_follows(class, first, last)
+  @pointer_follows(class, first, first)
+  if last - first < @classes[parts[first].class].body.part_count {
+    @part_has_its_body(parts[first].class, last - first)
+  }
+}

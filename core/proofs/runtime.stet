@@ -47,3 +47,174 @@ proof fn Tables.pointers_fit(self, class: ClassId) {
     table.classes.size > 0 and table.suits(table.classes[0], object, @layouts)
   }
 }
+
+// Where an object has the part that's at `base` in the layout of its part at `at`.
+internal spec fn position_of_base(layouts: Layouts, class: ClassId, at: Int, base: Int) -> Int? {
+  object = try layouts.classes.get(Int(class))
+  owner = layouts.classes[(try object.parts.get(at)).class]
+  shared = (try owner.parts.get(base)).shared_base else return at + base
+  (try object.shared_bases.get(shared)).part + base - (try owner.shared_bases.get(shared)).part
+}
+
+// Steps that lead to a base in their own class's layout lead to it in any object.
+internal proof fn Tables.steps_work_anywhere(
+  self,
+  table: Table,
+  upcast: Upcast,
+  at: Int,
+  base: Int,
+) {
+  require table.is_sound(@layouts)
+    and table.classes.has(upcast.from)
+    and @layouts.has_part(table.object, at)
+
+  spec object = @layouts.classes[table.object]
+  spec owner = @layouts.classes[upcast.from]
+
+  require object.parts[at].class == upcast.from and object.parts[at].offset == table.offset
+  require upcast.leads_to(owner, base)
+
+  claim position_of_base(@layouts, table.object, at, base) is some(found)
+    and object.parts.get(found) is some(part)
+    and part.class == upcast.to
+    and exact_distance(table, upcast) == part.offset - table.offset
+    and if upcast.shared_slot is none {
+      upcast.offset < owner.body.size
+    } else {
+      part.shared_base is some(shared) and shared < upcast.from
+    }
+
+  prove table.suits(upcast.from, object, @layouts)
+  if owner.parts[base].shared_base is some(shared) {
+    @layouts.part_is_in_its_shared_base(upcast.from, base)
+    @layouts.part_has_its_body(upcast.from, owner.shared_bases[shared].part)
+    start = object.shared_bases[shared].part
+    @layouts.part_follows(table.object, start, start + base - owner.shared_bases[shared].part)
+  } else {
+    @layouts.part_has_its_body(table.object, at)
+    @layouts.part_follows(table.object, at, at + base)
+    @layouts.part_has_its_body(upcast.from, base)
+    @layouts.pointer_follows(upcast.from, base, base)
+  }
+}
+
+internal proof fn Tables.an_upcast_finds_its_base(self, table: Table, upcast: Upcast) {
+  require table.is_sound(@layouts) and table.classes.has(upcast.from) and upcast.is_for(@layouts)
+
+  spec object = @layouts.classes[table.object]
+
+  claim exact_distance(table, upcast) is some(distance)
+    and object.has_copy(upcast.to, table.offset + distance)
+
+  owner = @layouts.classes[upcast.from]
+  prove table.suits(upcast.from, object, @layouts)
+  if object.parts.find_where(part => part.class == upcast.from and part.offset == table.offset)
+        is some(at)
+      and range_list(0, owner.parts.size).find_where(n => upcast.leads_to(owner, n)) is some(base) {
+    @steps_work_anywhere(table, upcast, at, base)
+  }
+}
+
+internal proof fn Tables.a_part_has_its_table(
+  self,
+  memory: [u8],
+  start: Int,
+  class: ClassId,
+  at: Int,
+) {
+  require @holds(memory, start, class) and @layouts.has_part(class, at)
+
+  spec object = @layouts.classes[class]
+  spec part = object.parts[at]
+
+  claim @table_named(memory, start + part.offset, part.class) is some(table)
+    and table.object == class
+    and table.offset == part.offset
+
+  @layouts.part_has_its_body(class, at)
+  unfold are_tables_of(@of(class), object, @layouts)
+  if @of(class).find_where(table => table.serves(part, @layouts)) is some(n) {
+    table = @of(class)[n]
+    prove @all[table.number - 1] == table and table.object_size == object.size
+    a_pointer_reads_back(memory, start + part.offset, table, @layouts.options.pointer_size)
+  }
+}
+
+proof fn a_pointer_reads_back(memory: [u8], at: Int, table: Table, pointer_size: PointerSize) {
+  require points_to(memory, at, table, pointer_size)
+  claim if pointer_size == 8 {
+    memory.le64(at) == u64(table.number)
+  } else {
+    memory.le32(at) == table.number
+  }
+}
+
+// The cast to the part at `at`, from a base of it that's at `base`.
+internal proof fn Tables.the_way_back(
+  self,
+  memory: [u8],
+  start: Int,
+  class: ClassId,
+  at: Int,
+  base: Int,
+  is_shared: Bool,
+) {
+  require @holds(memory, start, class)
+    and @layouts.has_part(class, at)
+    and @layouts.has_part(class, base)
+
+  spec object = @layouts.classes[class]
+  spec heir = object.parts[at]
+  spec part = object.parts[base]
+  spec twins = object.parts_of(heir.class)
+  spec size = @layouts.classes[heir.class].body.size
+
+  require part.class <= heir.class
+    and if is_shared {
+      part.shared_base is some(shared) and shared < heir.class
+    } else {
+      0 <= part.offset - heir.offset < size
+    }
+
+  claim if @cast(memory, start + part.offset, part.class, heir.class) returns back {
+    back == start + heir.offset and (not is_shared or twins.size == 1)
+  }
+
+  @a_part_has_its_table(memory, start, class, base)
+  @layouts.a_class_has_one_of_itself(part.class)
+  prove twins.has(at)
+  if is_shared and part.shared_base is some(shared) {
+    @layouts.part_is_in_its_shared_base(class, base)
+    @layouts.a_class_has_one_of_itself(shared)
+    prove part.class < heir.class
+  }
+
+  prove part.class == heir.class or @layouts.classes[part.class].parts_of(heir.class).is_empty()
+
+  // Only the heir can have the base in its body, and not if that base is shared.
+  prove every n, twin in object.parts {
+    if twin.class == heir.class and 0 <= part.offset - twin.offset < size {
+      n == at and not is_shared
+    }
+  } by {
+    @layouts.a_body_has_only_bases(class, n, base)
+    if is_shared {
+      @layouts.part_is_in_its_shared_base(class, n)
+    } else {
+      if twin.offset <= heir.offset {
+        @layouts.a_body_has_only_bases(class, n, at)
+      } else {
+        @layouts.a_body_has_only_bases(class, at, n)
+      }
+    }
+  }
+
+  if @table_named(memory, start + part.offset, part.class) is some(table) {
+    prove table.object == class and table.offset == part.offset
+    prove if twins.size == 1 {
+      every n, twin in object.parts { twin.class != heir.class or n == at }
+    }
+
+    prove if part.class == heir.class { base == at }
+  }
+}
