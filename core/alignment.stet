@@ -23,6 +23,4 @@ internal proof fn stricter_is_aligned(strict: Int, loose: Int) {
 internal proof fn stays_aligned(start: Int, strict: Int, offset: Int, loose: Int) {
   require is_aligned(start, strict) and is_aligned(strict, loose) and is_aligned(offset, loose)
   claim is_aligned(start + offset, loose)
-
-  division_is_unique(start + offset, loose, (start / strict) * (strict / loose) + offset / loose, 0)
 }

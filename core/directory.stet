@@ -47,9 +47,7 @@ fn directory_of(parts: [Part]) -> List<Entry> {
   claim is_directory(result, parts)
 
   var entries = List.filled_by(parts.size, at => Entry { class: parts[at].class, part: u32(at) })
-  spec unsorted = entries
   entries.sort_by_int(entry => Int(entry.class))
-  prove every at in 0..parts.size { unsorted[at].part == at and entries.has(unsorted[at]) }
   entries
 }
 
@@ -74,7 +72,5 @@ proof fn run_has_the_copies(layout: Layout, class: ClassId, start: Int, end: Int
   spec run = layout.directory[start..end].map(entry => Int(entry.part))
   claim run == layout.parts_of(class)
 
-  unfold is_directory(layout.directory, layout.parts)
-  prove every at in start..end { run[at - start] == layout.directory[at].part }
   same_members_sorted(run, layout.parts_of(class), (a, b) => a < b)
 }

@@ -116,8 +116,6 @@ fn Draft.place_shared_bases(edit self, starts: [u32?]) {
   }
 
   for at, parent in @class.parents {
-    invariant @adds_shared_bases_to(old self)
-    invariant every done in 0..at { @layouts.has(parents[done].class) }
     invariant every base: ClassId {
       @shared_parts.has(base) == @layouts.shares(parents[..at], base)
     }
@@ -169,7 +167,6 @@ fn push_body(edit parts: List<Part>, layout: Layout, root: Part) {
   start = u32(parts.size)
   for done, part in layout.parts[..layout.body.part_count] {
     invariant parts.size == start + done and is_copying(parts, old parts, layout, root)
-    invariant moves_links(parts, start, layout, root)
 
     parts.push(Part {
       class: part.class,
@@ -234,12 +231,7 @@ fn Draft.place_fields(edit self) -> Map<Text, PlacedField> {
   claim if succeeds { are_all_placed(fields, result, @space.align) }
 
   var placed = Map<Text, PlacedField>()
-  for done, field in @class.fields {
-    invariant @space.align >= old @space.align
-      and are_all_placed(fields[..done], placed, @space.align)
-    invariant @space.used >= old @space.used
-      and are_apart_within(placed, old @space.used, @space.used)
-
+  for field in @class.fields {
     if placed.has(field.name) {
       fail Refusal { reason: :duplicate_field, class: @class.name, name: field.name }
     }

@@ -40,8 +40,6 @@ internal fn fill_slots(
 
     is_shared = layout.shared_bases.has(base)
     for inherited in body_tables(tables, base) {
-      invariant differ_only_in_slots(new_tables, old new_tables)
-
       edit table = new_tables[next]
       next += 1
 

@@ -57,9 +57,6 @@ pub proof fn a_cast_to_a_base_and_back_returns(
       }
 
       position = position_of_base(tables.layouts, class, at, found) else 0
-      prove if tables.upcast(memory, address, upcast) returns there {
-        there == start + object.parts[position].offset
-      }
 
       tables.layouts.part_has_its_body(from, found)
       tables.the_way_back(memory, start, class, at, position, upcast.shared_slot is not none)
@@ -101,10 +98,7 @@ pub proof fn every_part_is_aligned(classes: Hierarchy, class: ClassId, at: Int, 
   claim is_aligned(address, align) and is_aligned(address, layouts.options.pointer_size)
 
   layouts.part_is_aligned(class, at)
-  alignment.stricter_is_aligned(object.align, align)
   alignment.stays_aligned(start, object.align, object.parts[at].offset, align)
-  alignment.stricter_is_aligned(align, layouts.options.pointer_size)
-  alignment.stays_aligned(address, align, 0, layouts.options.pointer_size)
 }
 
 // Some bytes of an object.

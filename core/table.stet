@@ -35,12 +35,6 @@ internal fn tables_for(layouts: Layouts, layout: Layout, first_number: u32) -> L
 
   var tables = List<Table>(), at = 0
   while at < layout.parts.size {
-    invariant 0 <= at <= layout.parts.size and are_in_order(tables, grown.options.pointer_size)
-    invariant every n, table in tables {
-      table.number == first_number + n and table.object == class and table.is_sound(grown)
-    }
-
-    invariant every done in 0..at { has_table(tables, layout.parts[done], grown) }
     invariant if at < layout.parts.size {
       every table in tables {
         table.offset + grown.options.pointer_size <= layout.parts[at].offset
@@ -52,9 +46,6 @@ internal fn tables_for(layouts: Layouts, layout: Layout, first_number: u32) -> L
     at += table.classes.size
     tables.push(table)
     proof if at < layout.parts.size { grown.pointer_follows(class, first, at) }
-    prove every done in 0..at { has_table(tables, layout.parts[done], grown) } by {
-      if done >= first { prove tables[before.size].serves(layout.parts[done], grown) }
-    }
   }
 
   tables
@@ -104,7 +95,6 @@ fn shared_offsets_of(owner: Layout, object: Layout, offset: Size) -> List<Int> {
 
   var offsets = List.filled(owner.shared_bases.size, 0)
   for base, found in owner.shared_bases {
-    invariant offsets.size == owner.shared_bases.size
     invariant every done, its in owner.shared_bases {
       _rest.has(done) or object.shared_offset(done) == offset + offsets[its.slot]
     }

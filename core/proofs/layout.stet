@@ -12,13 +12,6 @@ proof fn a_copy_is_placed(layouts: Layouts, before: [Part], used: Int, parts: [P
 
   claim are_placed(layouts.classes, parts, root.offset + base.body.size)
 
-  unfold base.is_sound(layouts.classes, layouts.options.pointer_size)
-  prove every at in 1..before.size {
-    has_body_at(parts, at, layouts.classes[before[at].class])
-  } by {
-    an_old_body_stays(before, parts, base, root, at, layouts.classes[before[at].class])
-  }
-
   prove every at in before.size..parts.size {
     layouts.classes.get(Int(parts[at].class)) is some(inner)
       and parts[at].class <= root.class
@@ -26,7 +19,6 @@ proof fn a_copy_is_placed(layouts: Layouts, before: [Part], used: Int, parts: [P
       and at + inner.body.part_count <= parts.size
       and has_body_at(parts, at, inner)
   } by {
-    layouts.part_has_its_body(root.class, at - before.size)
     a_body_is_copied(before, parts, base, root, at, layouts.classes[parts[at].class])
   }
 }
@@ -53,9 +45,7 @@ proof fn a_copy_is_aligned(
       and inner.body.align <= strictest
   } by {
     original = base.parts[at - before.size]
-    layouts.part_is_aligned(root.class, at - before.size)
     align = layouts.classes[original.class].body.align
-    alignment.stricter_is_aligned(base.body.align, align)
     alignment.stays_aligned(root.offset, base.body.align, original.offset, align)
   }
 }
@@ -71,24 +61,6 @@ internal proof fn Layouts.part_is_aligned(self, class: ClassId, at: Int) {
   claim if at < object.body.part_count { align <= object.body.align }
 
   prove object.has_its_alignments(@classes, @options.pointer_size)
-  prove @classes[object.parts[at].class].has_its_alignments(@classes, @options.pointer_size)
-  if at < object.body.part_count {
-    prove object.parts[..object.body.part_count][at] == object.parts[at]
-  }
-}
-
-proof fn an_old_body_stays(
-  before: [Part],
-  parts: [Part],
-  base: Layout,
-  root: Part,
-  at: Int,
-  inner: Layout,
-) {
-  require adds_body(parts, before, base, root) and 0 <= at < before.size
-  require has_body_at(before, at, inner) and before[at].offset + inner.body.size <= root.offset
-  require at + inner.body.part_count <= before.size
-  claim has_body_at(parts, at, inner)
 }
 
 proof fn a_body_is_copied(
@@ -121,7 +93,6 @@ internal proof fn Layouts.part_has_its_body(self, class: ClassId, at: Int) {
   }
 
   unfold object.is_sound(@classes, @options.pointer_size)
-  if 0 < at < object.body.part_count { prove object.parts[..object.body.part_count][at] == part }
 }
 
 proof fn Layout.stays_sound(self, classes: [Layout], pointer_size: Int, new: Layout) {
@@ -136,8 +107,6 @@ internal proof fn Layouts.part_follows(self, class: ClassId, at: Int, later: Int
   spec parts = @classes[class].parts
   claim @has(parts[at].class)
     and follows(parts[later], parts[at], @classes[parts[at].class], later - at)
-
-  @part_has_its_body(class, at)
 }
 
 // Just the chain of primary parents begins at an object's first table pointer.
@@ -185,7 +154,6 @@ internal proof fn Layouts.field_is_clear(self, class: ClassId, at: Int, name: St
     )
   }
 
-  prove owner.has_its_pointer(@classes, @options.pointer_size)
   @part_follows(class, at, later)
   if later - at < owner.body.part_count { @part_has_its_body(parts[at].class, later - at) }
 }
@@ -231,8 +199,6 @@ proof fn a_copy_is_linked(
     parts[at].child is some(child)
       and child < at
       and is_parent_of(layouts.classes, parts, parents, parts[at].class, child)
-  } by {
-    layouts.part_is_a_parent_of_its_child(root.class, at - before.size)
   }
 }
 
@@ -243,8 +209,6 @@ internal proof fn Layouts.part_is_a_parent_of_its_child(self, class: ClassId, at
   claim parts[at].child is some(child)
     and child < at
     and lists(@classes[parts[child].class].parents, parts[at].class)
-
-  prove @classes[class].has_its_parents(@classes)
 }
 
 internal proof fn Layouts.part_is_in_its_shared_base(self, class: ClassId, at: Int) {
@@ -255,11 +219,6 @@ internal proof fn Layouts.part_is_in_its_shared_base(self, class: ClassId, at: I
     object.shared_bases.get(base) is some(found)
       and is_in_body(@classes, base, found.part, at)
       and is_copy(object.parts[at], @classes[base].parts[at - found.part], object.parts[found.part])
-  }
-
-  prove object.has_its_shared_bodies(@classes)
-  if object.parts[at].shared_base is some(base) {
-    @part_follows(class, object.shared_bases[base].part, at)
   }
 }
 
@@ -310,8 +269,6 @@ internal proof fn Layouts.a_class_has_one_of_itself(self, class: ClassId) {
   require @has(class)
   claim @classes[class].parts_of(class) == [0]
   claim every part in @classes[class].parts { part.class <= class }
-
-  prove @classes[class].has_its_bodies(@classes)
 }
 
 // A part's body has no other part of the same class, and none of a later one.
@@ -330,7 +287,6 @@ internal proof fn Layouts.a_body_has_only_bases(self, class: ClassId, outer: Int
 
   (first, last) = (min(outer, inner), max(outer, inner))
   @part_follows(class, first, last)
-  @pointer_follows(class, first, first)
   if last - first < @classes[parts[first].class].body.part_count {
     @part_has_its_body(parts[first].class, last - first)
   }

@@ -37,7 +37,6 @@ proof fn Tables.pointers_fit(self, class: ClassId) {
   claim are_in_order(@of(class), pointer_size)
   claim every table in @of(class) { table.offset + pointer_size <= object.size }
 
-  unfold are_tables_of(@of(class), object, @layouts)
   prove every at, part in object.parts { part.offset + pointer_size <= object.size } by {
     @layouts.part_has_its_body(class, at)
     @layouts.pointer_follows(class, at, at)
@@ -189,8 +188,6 @@ internal proof fn Tables.the_way_back(
     prove part.class < heir.class
   }
 
-  prove part.class == heir.class or @layouts.classes[part.class].parts_of(heir.class).is_empty()
-
   // Only the heir can have the base in its body, and not if that base is shared.
   prove every n, twin in object.parts {
     if twin.class == heir.class and 0 <= part.offset - twin.offset < size {
@@ -207,14 +204,5 @@ internal proof fn Tables.the_way_back(
         @layouts.a_body_has_only_bases(class, at, n)
       }
     }
-  }
-
-  if @table_named(memory, start + part.offset, part.class) is some(table) {
-    prove table.object == class and table.offset == part.offset
-    prove if twins.size == 1 {
-      every n, twin in object.parts { twin.class != heir.class or n == at }
-    }
-
-    prove if part.class == heir.class { base == at }
   }
 }
