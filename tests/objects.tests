@@ -100,3 +100,14 @@ test "an address that isn't a part of the right class is refused" {
   memory[4] = 1
   expect tables.table_at(memory, 0, d) fails :not_a_part(0)
 }
+
+test "an address inside a table pointer isn't taken for another class's part" {
+  var classes = Hierarchy.new(Options { pointer_size: each(4, 8) }), memory = List<u8>()
+  first = classes.add(Class { name: "First", methods: ["f"] })
+  for n in 2..=256 { _ = classes.add(Class { name: "C{n}" }) }
+
+  // Table 256's pointer begins 00 01, so from its second byte it reads as table 1.
+  _ = classes.tables.append(edit memory, id(classes, "C256"))
+  memory.grow_by(8, 0)
+  expect classes.tables.dispatch(memory, 1, classes.call(first, "f")) fails :misaligned(1)
+}
