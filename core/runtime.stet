@@ -6,6 +6,7 @@
 
 part proofs/runtime
 
+import ./alignment { is_aligned }
 import ./declaration { Options, PointerSize }
 import ./layout { ClassId, Entry, Layout, Layouts }
 import ./lookup { FieldAccess, Upcast }
@@ -184,6 +185,8 @@ pub inline fn Tables.table_at(self, memory: [u8], at: Int, class: ClassId) -> re
     result.classes.has(class) and 0 <= at - result.offset <= memory.size - result.object_size
   }
 
+  // Every table pointer is aligned, so what's read is never pieced together from parts of one.
+  claim if succeeds { is_aligned(at, @layouts.options.pointer_size) }
   claim if succeeds { result.is_sound(@layouts) }
   claim match @table_named(memory, at, class) {
     some(named) => succeeds and result == named

@@ -1,5 +1,7 @@
-import objectlayout { Class, Hierarchy, Options }
+import objectlayout { Class, ClassId, Hierarchy, Options }
+import random
 import ./notation { hierarchy, id }
+import ./samples { random_class }
 
 fn diamond(options: Options = Options {}) -> Hierarchy {
   hierarchy(["A | a=4", "B: *A | b=4", "C: *A | c=4", "D: B C | d=4"], options)
@@ -110,4 +112,30 @@ test "an address inside a table pointer isn't taken for another class's part" {
   _ = classes.tables.append(edit memory, id(classes, "C256"))
   memory.grow_by(8, 0)
   expect classes.tables.dispatch(memory, 1, classes.call(first, "f")) fails :misaligned(1)
+}
+
+test "among new objects, an address is accepted just where a part of that class begins" {
+  set_time_limit(120s)
+
+  var classes = Hierarchy.new(Options { pointer_size: each(4, 8), max_parts: 12 })
+  var rng = random.new(each(0..3)), ids = List<ClassId>(), table_count = 0
+
+  // There are enough tables for their numbers to take two bytes.
+  while table_count < 300 {
+    class = classes.add(random_class(edit rng, "C{ids.size}", ids)) catch _ { continue }
+    ids.push(class)
+    table_count += classes.tables.of(class).size
+  }
+
+  var memory = List<u8>(), parts = Set<(Int, ClassId)>()
+  for class in ids {
+    start = classes.tables.append(edit memory, class)
+    for part in classes.layout(class).parts { parts.add((start + part.offset, part.class)) }
+  }
+
+  for at in 0..memory.size {
+    for class in ids {
+      expect (classes.tables.table_at(memory, at, class) succeeds) == parts.has((at, class))
+    }
+  }
 }
