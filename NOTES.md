@@ -20,6 +20,7 @@
 - Listing a parent twice is refused, even as shared.
 - A field may have size 0, and its size needn't be a multiple of its alignment.
 - An object can be up to 2^31 - 1 bytes with 4-byte pointers, and 2^56 with 8-byte ones.
+- Alignment is counted from the buffer's start, so a slice of a buffer has to begin at a multiple of the pointer size, or its objects are refused as misaligned.
 - A refusal names one path to each competing part. Where several lead to one shared base, it's the first in declaration order.
 - A refused cast to a base names paths from the class that's cast. Any other names them from the whole object's class.
 - A ClassId or MethodId from another Hierarchy is the caller's bug. It panics, or means another class.

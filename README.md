@@ -51,7 +51,7 @@ Those steps work on any object that has such a part, even one whose class is add
 | `cast(memory, at, from, to)` | Casts up, down or across, like `dynamic_cast`. It gives none if the object has no such part. |
 | `table_at(memory, at, class)` | Gives a part's table, which says what the whole object is and where it starts. |
 
-An address that isn't a part of the expected class fails with `BadAddress`. Bytes that happen to hold a suitable table's number can't be told from an object.
+An address that isn't a part of the expected class fails with `BadAddress`. But an aligned field, or leftover bytes, that happen to hold a suitable table's number can't be told from an object.
 
 ## The layout
 Every part begins with a table pointer, which holds its table's number, little-endian. A class uses the same one as its first unshared parent. Then come the other unshared parents and the fields, in the order declared, and a child fills its parent's tail padding. Shared bases go last. Pointers are 8 bytes, or 4 with `Hierarchy.new(Options { pointer_size: 4 })`.
@@ -74,7 +74,7 @@ These are proved for every Hierarchy, of the calls that return. The claims are i
 - **An ambiguous cast is refused.** `upcast` succeeds just when the base has one copy. If it has several, the refusal has a path to each, and each step of a path is to a declared parent.
 - **Nothing overlaps.** Every field has its declared size. Fields and table pointers are aligned, inside their object, and clear of each other.
 - `build` and `append` write table pointers and zeros, and leave the buffer's other bytes alone. `build` is refused just when the object wouldn't fit or be aligned, and then writes nothing.
-- Whatever the bytes hold, a table that `table_at` returns is for the class that was asked for, and its whole object is inside the buffer. `upcast` and `cast` give a part of the right class in that object.
+- Whatever the bytes hold, `table_at` only accepts an address that's aligned for a pointer. The table that it returns is for the class that was asked for, and its whole object is inside the buffer. `upcast` and `cast` give a part of the right class in that object.
 - No object has more than `max_parts` parts. Adding a class changes no earlier layout, and a refused one changes nothing.
 
 Only tested: that a call runs the right override, that competing overrides and ambiguous names are refused, that a path is the first in declaration order, and that `add` accepts every valid class and gives it all of its unshared parts. The indexes into a table's `shared_offsets` and `slots` are checked at run time, and that no bytes make those checks fail is only tested.

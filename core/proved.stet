@@ -97,8 +97,7 @@ pub proof fn every_part_is_aligned(classes: Hierarchy, class: ClassId, at: Int, 
   spec align = layouts.classes[object.parts[at].class].body.align
   claim is_aligned(address, align) and is_aligned(address, layouts.options.pointer_size)
 
-  layouts.part_is_aligned(class, at)
-  alignment.stays_aligned(start, object.align, object.parts[at].offset, align)
+  layouts.address_is_aligned(class, at, start)
 }
 
 // Some bytes of an object.

@@ -74,6 +74,7 @@ pub fn Tables.of(self, class: ClassId) -> [Table] {
 pub spec fn Tables.holds(self, memory: [u8], start: Int, class: ClassId) -> Bool {
   @layouts.has(class)
     and 0 <= start <= memory.size - @layouts.classes[class].size
+    and is_aligned(start, @layouts.classes[class].align)
     and every table in @of(class) {
       points_to(memory, start + table.offset, table, @layouts.options.pointer_size)
     }
@@ -141,6 +142,7 @@ fn Tables.write_pointers(self, edit memory: [u8], at: Int, class: ClassId) {
   spec end = at + @layouts.classes[class].size
 
   proved require 0 <= at and end <= memory.size and every n in at..end { memory[n] == 0 }
+  proved require is_aligned(at, @layouts.classes[class].align)
   claim @holds(memory, at, class) and is_blank(memory[at..end], @of(class))
   claim every other in 0..memory.size { at <= other < end or memory[other] == (old memory)[other] }
 
@@ -161,14 +163,15 @@ fn Tables.write_pointers(self, edit memory: [u8], at: Int, class: ClassId) {
   }
 }
 
-// The table whose number is at an address, if it lists the class and its object is in the buffer.
+// The table whose number is at an aligned address, if it lists the class and its object is in the
+// buffer.
 internal spec fn Tables.table_named(self, memory: [u8], at: Int, class: ClassId) -> Table? {
   opaque
 
   claim if result is some(table) { table.classes.has(class) and table.is_sound(@layouts) }
 
   size = @layouts.options.pointer_size
-  if not 0 <= at <= memory.size - size { return none }
+  if not is_aligned(at, size) or at > memory.size - size { return none }
   number = if size == 8 { Int(memory.load_le64(at)) } else { Int(memory.load_le32(at)) }
   table = try @all.get(number - 1)
   is_listed = table.classes.get((try @layouts.classes.get(Int(class))).depth) == class
@@ -199,6 +202,7 @@ pub inline fn Tables.table_at(self, memory: [u8], at: Int, class: ClassId) -> re
     u64(memory.le32(at) else fail :out_of_bounds(at))
   }
 
+  if at & (@layouts.options.pointer_size - 1) != 0 { fail :misaligned(at) }
   if not 1 <= pointer <= @all.size { fail :not_a_part(at) }
   table = @all[Int(pointer) - 1]
   if table.classes.get(@layouts.classes[class].depth) != class { fail :not_a_part(at) }

@@ -63,6 +63,18 @@ internal proof fn Layouts.part_is_aligned(self, class: ClassId, at: Int) {
   prove object.has_its_alignments(@classes, @options.pointer_size)
 }
 
+internal proof fn Layouts.address_is_aligned(self, class: ClassId, at: Int, start: Int) {
+  require @has_part(class, at) and is_aligned(start, @classes[class].align)
+
+  spec object = @classes[class]
+  spec address = start + object.parts[at].offset
+  spec align = @classes[object.parts[at].class].body.align
+  claim is_aligned(address, align) and is_aligned(address, @options.pointer_size)
+
+  @part_is_aligned(class, at)
+  alignment.stays_aligned(start, object.align, object.parts[at].offset, align)
+}
+
 proof fn a_body_is_copied(
   before: [Part],
   parts: [Part],
