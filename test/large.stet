@@ -59,6 +59,30 @@ fn many_parents() {
   }
 }
 
+// A class and its child both implement every method of many shared interfaces.
+fn many_interfaces() {
+  var classes = Hierarchy.new(), memory = List<u8>()
+  methods = List.filled_by(40_000, n => "m{n}")
+  interfaces = methods.map(name => {
+    Parent { class: classes.add(Class { name: "I{name}", methods: [name] }), is_shared: true }
+  })
+
+  base = classes.add(Class { name: "Base", parents: interfaces, methods })
+  child = classes.add(Class { name: "Child", parents: [Parent { class: base }], methods })
+
+  // This takes milliseconds, unless it visits every interface for every method.
+  start = Clock.monotonic()
+  last = classes.add(Class { name: "Last", parents: [Parent { class: child }] })
+  check(Clock.monotonic() - start < 5s, "the time to add a class with many interfaces")
+
+  object = classes.tables.append(edit memory, last)
+  for n, interface in interfaces {
+    at = classes.tables.upcast(memory, object, classes.upcast(last, interface.class))
+    target = classes.tables.dispatch(memory, at, classes.call(interface.class, methods[n]))
+    check(classes.method(target.method).class == child, "an interface's override")
+  }
+}
+
 fn stacked_diamonds() {
   var classes = Hierarchy.new(), memory = List<u8>(), levels = List<ClassId>()
   root = classes.add(Class { name: "Root", methods: ["f"] })
@@ -95,5 +119,6 @@ fn stacked_diamonds() {
 fn main() {
   deep_chain()
   many_parents()
+  many_interfaces()
   stacked_diamonds()
 }
