@@ -59,27 +59,40 @@ fn many_parents() {
   }
 }
 
-// A class and its child both implement every method of many shared interfaces.
-fn many_interfaces() {
+// Two classes implement every method of many shared interfaces, and a third inherits from both.
+// The second is the first's child or its sibling, and siblings need an override in the third.
+fn many_interfaces(is_shared: Bool, are_siblings: Bool) {
   var classes = Hierarchy.new(), memory = List<u8>()
   methods = List.filled_by(40_000, n => "m{n}")
   interfaces = methods.map(name => {
     Parent { class: classes.add(Class { name: "I{name}", methods: [name] }), is_shared: true }
   })
 
-  base = classes.add(Class { name: "Base", parents: interfaces, methods })
-  child = classes.add(Class { name: "Child", parents: [Parent { class: base }], methods })
+  first = classes.add(Class { name: "First", parents: interfaces, methods })
+  as_first = Parent { class: first, is_shared }
+  second = classes.add(Class {
+    name: "Second",
+    parents: if are_siblings { interfaces } else { [as_first] },
+    methods,
+  })
+
+  var third = Class { name: "Third", parents: [Parent { class: second, is_shared }] }
+  if are_siblings {
+    third.parents.push(as_first)
+    third.methods = methods
+  }
 
   // This takes milliseconds, unless it visits every interface for every method.
   start = Clock.monotonic()
-  last = classes.add(Class { name: "Last", parents: [Parent { class: child }] })
+  last = classes.add(third)
   check(Clock.monotonic() - start < 5s, "the time to add a class with many interfaces")
 
   object = classes.tables.append(edit memory, last)
+  overrider = if are_siblings { last } else { second }
   for n, interface in interfaces {
     at = classes.tables.upcast(memory, object, classes.upcast(last, interface.class))
     target = classes.tables.dispatch(memory, at, classes.call(interface.class, methods[n]))
-    check(classes.method(target.method).class == child, "an interface's override")
+    check(classes.method(target.method).class == overrider, "an interface's override")
   }
 }
 
@@ -119,6 +132,9 @@ fn stacked_diamonds() {
 fn main() {
   deep_chain()
   many_parents()
-  many_interfaces()
+  for is_shared in [false, true] {
+    for are_siblings in [false, true] { many_interfaces(is_shared, are_siblings) }
+  }
+
   stacked_diamonds()
 }
