@@ -1,6 +1,6 @@
 // Works out, at compile time, how to get from a class to one of its bases or fields.
 
-import ./layout { ClassId, Layout, Layouts }
+import ./layout { ClassId, Layout, Layouts, Part, SharedBase }
 import ./refusal { Refusal }
 
 // How to turn the address of a `from` part into that of its `to` part, in any object. If there's a
@@ -104,22 +104,33 @@ internal fn declarers(
 internal fn keep_most_derived(layouts: Layouts, layout: Layout, edit candidates: List<u32>) {
   if candidates.size < 2 { return }
 
-  var hidden_bases = Set<ClassId>(), body_end = 0
+  // The shared bases that have a candidate in them, and that no other is known to inherit from.
+  var exposed = Set.of(candidates.filter_map(at => layout.parts[at].shared_base))
+  var body_end = 0
   candidates.retain(at => {
     part = layout.parts[at]
-    if at < body_end or is_hidden(part.shared_base, hidden_bases) { return false }
+    if at < body_end or is_hidden(part, exposed) { return false }
 
     body_end = at + part.class.body.part_count
-    for base, _ in part.class.shared_bases { hidden_bases.add(base) }
+    hide(edit exposed, part.class.shared_bases)
     true
   })
 
   // A shared base can be placed before another that inherits from it.
-  candidates.retain(at => not is_hidden(layout.parts[at].shared_base, hidden_bases))
+  candidates.retain(at => not is_hidden(layout.parts[at], exposed))
 }
 
-fn is_hidden(shared_base: ClassId?, hidden_bases: Set<ClassId>) -> Bool {
-  shared_base is some(base) and hidden_bases.has(base)
+fn is_hidden(part: Part, exposed: Set<ClassId>) -> Bool {
+  part.shared_base is some(base) and not exposed.has(base)
+}
+
+// Either can be large, so this only walks the smaller.
+fn hide(edit exposed: Set<ClassId>, bases: Map<ClassId, SharedBase>) {
+  if exposed.size < bases.size {
+    exposed.retain(base => not bases.has(base))
+  } else {
+    for base, _ in bases { exposed.swap_remove(base) }
+  }
 }
 
 internal fn ambiguous_cast(layouts: Layouts, class: ClassId, to: ClassId) -> Refusal {
