@@ -64,6 +64,21 @@ pub proof fn a_cast_to_a_base_and_back_returns(
   }
 }
 
+// So it's the same if the way to the base is by `cast`, which agrees with `upcast` on any bytes.
+pub proof fn a_cast_to_a_base_is_its_upcast(
+  classes: Hierarchy,
+  memory: [u8],
+  at: Int,
+  from: ClassId,
+  base: ClassId,
+) {
+  claim if classes.upcast(from, base) returns upcast
+      and classes.tables.upcast(memory, at, upcast) returns there
+      and classes.tables.cast(memory, at, from, base) returns found {
+    found == there
+  }
+}
+
 // The route that a refusal names ends at its part, and each step is to a declared parent.
 pub proof fn a_path_follows_the_declarations(classes: Hierarchy, class: ClassId, at: Int) {
   require classes.has_part(class, at)

@@ -271,8 +271,18 @@ pub fn Tables.cast(self, memory: [u8], at: Int, from: ClassId, to: ClassId) -> I
     }
   }
 
+  // A cast to a base gives this part's own copy of it, as an upcast does.
+  claim if @table_named(memory, at, from) is some(table)
+      and lookup.upcast(@layouts, from, to) returns upcast {
+    succeeds and result is some(found) and exact_distance(table, upcast) == found - at
+  }
+
   table = @table_at(memory, at, from)
   prove table.suits(from, @layouts.classes[table.object], @layouts)
+  proof if lookup.upcast(@layouts, from, to) returns upcast {
+    @an_upcast_finds_its_base(table, upcast)
+  }
+
   object = @layouts.classes[table.object]
   match object.copies(to) {
     [] => none
@@ -290,6 +300,10 @@ fn Tables.distance_to_copy(self, table: Table, from: ClassId, to: ClassId, copie
   claim if succeeds { object.has_copy(to, table.offset + result) }
   claim if from == to { succeeds and result == 0 }
   claim if @layouts.classes[from].parts_of(to).size == 1 { succeeds }
+  claim if lookup.upcast(@layouts, from, to) returns upcast {
+    succeeds and exact_distance(table, upcast) == result
+  }
+
   claim if @layouts.classes[from].parts_of(to).size > 1 {
     fails refusal and @layouts.names_copies(refusal, @layouts.classes[from], to)
   }
