@@ -70,7 +70,7 @@ A class keeps a record and at most one table for each of its parts. Each table h
 ## What's proved, and what's tested
 These are proved for every Hierarchy, of the calls that return. The claims are in core/proved.stet, and on the functions that they name.
 - **A shared base appears once.** If any part's class has a shared parent, the object has exactly one copy of it. Where there would also be an unshared copy, `add` checks for that on every call and refuses the class.
-- **If a cast to a base and back gives an answer, it's the original address.** That's so from any part of any object that `build` or `append` made, whatever its fields hold, whether it goes to the base by `cast` or by `upcast`, and even if the upcast was compiled before the object's class was added. From a shared base that several copies of the class lead to, it never gives one. That it does in every other case is only tested.
+- **A cast to a base and back gives the original address.** That's so from any part of any object that `build` or `append` made, whatever its fields hold, whether it goes to the base by `cast` or by `upcast`, and even if the upcast was compiled before the object's class was added. The one exception is the way back from a shared base that several copies of the class lead to, which is always refused.
 - **An ambiguous cast is refused.** `upcast` succeeds just when the base has one copy. If it has several, the refusal has a path to each, and each step of a path is to a declared parent.
 - **Nothing overlaps.** Every field has its declared size. Fields and table pointers are aligned, inside their object, and clear of each other.
 - `build` and `append` write table pointers and zeros, and leave the buffer's other bytes alone. `build` is refused just when the object wouldn't fit or be aligned, and then writes nothing.

@@ -19,9 +19,9 @@ pub proof fn a_shared_base_appears_once(classes: Hierarchy, class: ClassId, at: 
   classes.tables.layouts.sharing_is_inherited(class, at)
 }
 
-// If a cast to a base and back gives an answer, it's the original address. That's so for any part
-// of any object, even if the upcast was compiled before that object's class was added. There's no
-// answer from a shared base that several copies of the part's class lead to.
+// A cast to a base and back gives the original address. That's so for any part of any object, even
+// if the upcast was compiled before that object's class was added. The way back is refused just
+// when it's from a shared base that several copies of the part's class lead to.
 pub proof fn a_cast_to_a_base_and_back_returns(
   earlier: Hierarchy,
   classes: Hierarchy,
@@ -41,10 +41,22 @@ pub proof fn a_cast_to_a_base_and_back_returns(
   spec from = object.parts[at].class
   spec address = start + object.parts[at].offset
 
+  // The way there is never refused. To say `succeeds` would assume that the calls don't panic.
+  claim if earlier.upcast(from, base) returns upcast
+      and tables.upcast(memory, address, upcast) fails _ {
+    false
+  }
+
   claim if earlier.upcast(from, base) returns upcast
       and tables.upcast(memory, address, upcast) returns there
       and tables.cast(memory, there, base, from) returns back {
     back == address and (upcast.shared_slot is none or object.parts_of(from).size == 1)
+  }
+
+  claim if earlier.upcast(from, base) returns upcast
+      and tables.upcast(memory, address, upcast) returns there
+      and tables.cast(memory, there, base, from) fails _ {
+    upcast.shared_slot is not none and object.parts_of(from).size > 1
   }
 
   if earlier.upcast(from, base) returns upcast {

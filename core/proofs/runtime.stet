@@ -180,6 +180,10 @@ internal proof fn Tables.the_way_back(
     back == start + heir.offset and (not is_shared or twins.size == 1)
   }
 
+  claim if @cast(memory, start + part.offset, part.class, heir.class) fails _ {
+    is_shared and twins.size > 1
+  }
+
   @a_part_has_its_table(memory, start, class, base)
   @layouts.a_class_has_one_of_itself(part.class)
   prove twins.has(at)
