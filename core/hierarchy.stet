@@ -62,10 +62,8 @@ pub fn Hierarchy.add(edit self, class: Class) -> ClassId fails Refusal {
   id
 }
 
-// Whether this has the options and the layouts of an earlier Hierarchy, and perhaps more classes.
-pub spec fn Hierarchy.extends(self, earlier: Hierarchy) -> Bool {
-  @tables.layouts.extends(earlier.tables.layouts)
-}
+// Whether this has the options, layouts and tables of an earlier Hierarchy, and perhaps more.
+pub spec fn Hierarchy.extends(self, earlier: Hierarchy) -> Bool { @tables.extends(earlier.tables) }
 
 pub spec fn Hierarchy.has(self, class: ClassId) -> Bool { @tables.layouts.has(class) }
 

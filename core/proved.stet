@@ -19,6 +19,19 @@ pub proof fn a_shared_base_appears_once(classes: Hierarchy, class: ClassId, at: 
   classes.tables.layouts.sharing_is_inherited(class, at)
 }
 
+// An object that has been built stays valid as classes are added, and its tables stay the same.
+pub proof fn an_object_outlasts_later_classes(
+  earlier: Hierarchy,
+  classes: Hierarchy,
+  memory: [u8],
+  start: Int,
+  class: ClassId,
+) {
+  require classes.extends(earlier) and earlier.tables.holds(memory, start, class)
+  claim classes.tables.of(class) == earlier.tables.of(class)
+  claim classes.tables.holds(memory, start, class)
+}
+
 // A cast to a base and back gives the original address. That's so for any part of any object, even
 // if the upcast was compiled before that object's class was added. The way back is refused just
 // when it's from a shared base that several copies of the part's class lead to.

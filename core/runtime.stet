@@ -57,12 +57,20 @@ internal fn Tables.add_class(edit self, take layout: Layout, take tables: List<T
     table.number == @all.size + 1 + n and table.is_sound(grown)
   }
 
-  claim identical(@layouts, grown)
+  claim identical(@layouts, grown) and @extends(old self)
 
   proof @all_stay_sound(layout)
   @layouts.push(layout)
   @all.append(tables)
   @starts.push(u32(@all.size))
+}
+
+// Whether these have every layout and table that `earlier` has, unchanged.
+internal spec fn Tables.extends(self, earlier: Tables) -> Bool {
+  @layouts.extends(earlier.layouts)
+    and earlier.all.size <= @all.size
+    and @all[..earlier.all.size] == earlier.all
+    and @starts[..earlier.starts.size] == earlier.starts
 }
 
 // Returns the tables that a class's objects point to, by offset.
