@@ -74,7 +74,7 @@ These are proved for every Hierarchy, of the calls that return. The claims are i
 - **An ambiguous cast is refused.** `upcast` succeeds just when the base has one copy. If it has several, the refusal has a path to each, and each step of a path is to a declared parent.
 - **Nothing overlaps.** Every field has its declared size. Fields and table pointers are aligned, inside their object, and clear of each other.
 - `build` and `append` write table pointers and zeros, and leave the buffer's other bytes alone. `build` is refused just when the object wouldn't fit or be aligned, and then writes nothing.
-- Whatever the bytes hold, `table_at` only accepts an address that's aligned for a pointer. The table that it returns is for the class that was asked for, and its whole object is inside the buffer. `upcast` and `cast` give a part of the right class in that object.
+- Whatever the bytes hold, `table_at` only accepts an address that's aligned for a pointer. The table that it returns is for the class that was asked for, and its whole object is inside the buffer. `upcast` and `cast` give a part of the right class in that object, and `field` gives one of its fields, of the right name and size.
 - No object has more than `max_parts` parts. Adding a class changes no earlier layout or table, so objects that were already built stay valid. A refused class changes nothing.
 
 Only tested: that a call runs the right override, that competing overrides and ambiguous names are refused, that a path is the first in declaration order, and that `add` accepts every valid class and gives it all of its unshared parts. The indexes into a table's `shared_offsets` and `slots` are checked at run time, and that no bytes make those checks fail is only tested.

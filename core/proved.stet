@@ -162,6 +162,31 @@ spec fn field_span(classes: Hierarchy, class: ClassId, at: Int, name: Str) -> Sp
   Span { start: part.offset + field.offset, size: field.size }
 }
 
+// Whatever the bytes hold, an access leads to a field of that name, in the part that its upcast
+// leads to. So what's proved below of a layout's fields is true of the addresses that callers get.
+pub proof fn an_access_leads_to_its_field(
+  classes: Hierarchy,
+  memory: [u8],
+  at: Int,
+  class: ClassId,
+  name: Str,
+) {
+  spec tables = classes.tables
+
+  claim if classes.field(class, name) returns access
+      and tables.table_at(memory, at, class) returns table
+      and tables.upcast(memory, at, access.upcast) returns owner
+      and tables.field(memory, at, access) returns address {
+    start = at - table.offset
+    any n, part in tables.layouts.classes[table.object].parts {
+      start + part.offset == owner
+        and field_span(classes, table.object, n, name) is some(field)
+        and start + field.start == address
+        and field.size == access.size
+    }
+  }
+}
+
 pub proof fn fields_never_overlap(
   classes: Hierarchy,
   class: ClassId,
