@@ -135,6 +135,7 @@ pub fn Tables.append(self, edit memory: List<u8>, class: ClassId) -> Int {
   claim result % align == 0 and result < old memory.size + align
   claim @holds(memory, result, class) and is_blank(memory[result..], @of(class))
   claim every other in 0..old memory.size { memory[other] == (old memory)[other] }
+  claim every padding in old memory.size..result { memory[padding] == 0 }
 
   layout = @layouts.classes[class]
   at = memory.size.round_up(layout.align)
