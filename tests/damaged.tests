@@ -1,18 +1,22 @@
 // The buffer's bytes choose the table that each operation reads, and they may hold anything.
 
 import objectlayout { ClassId, Hierarchy, Options, PointerSize }
+import random
 import ./notation { hierarchy, id }
+import ./samples { field_names, method_names, random_class }
 
 // One object of each of some classes, whose tables differ in how many slots and offsets they have.
 type Objects { classes: Hierarchy, ids: List<ClassId>, memory: List<u8> }
 
 fn Objects.new(pointer_size: PointerSize) -> Objects {
   declarations = [
-    "A | f a=4", "V: A | g v=2", "B: A *V", "C: *V | f", "D: B C", "E: C", "F: *E | g h",
+    "A | f x=4", "V: A | g y=2", "B: A *V", "C: *V | f", "D: B C", "E: C", "F: *E | g h",
   ]
   classes = hierarchy(declarations, Options { pointer_size })
-  ids = "A V B C D E F".words().map(name => id(classes, name))
+  Objects.of(classes, "A V B C D E F".words().map(name => id(classes, name)))
+}
 
+fn Objects.of(take classes: Hierarchy, take ids: List<ClassId>) -> Objects {
   var memory = List<u8>()
   for class in ids { _ = classes.tables.append(edit memory, class) }
   Objects { classes, ids, memory }
@@ -49,6 +53,26 @@ test "with any table's number at any address, no answer is outside the buffer" {
   }
 }
 
+test "in any hierarchy, with pointers swapped for others, no answer is outside the buffer" (
+  seed: Int,
+) {
+  var rng = random.new(seed), ids = List<ClassId>()
+  var classes = Hierarchy.new(Options { pointer_size: 4 << rng.below(2) })
+  for n in 0..8 {
+    ids.push(classes.add(random_class(edit rng, "C{n}", ids)) catch _ { continue })
+  }
+
+  var objects = Objects.of(classes, ids)
+  words = List.filled_by(objects.memory.size / 4, n => 4 * n)
+  pointers = words.filter(at => objects.memory.le32(at) != 0)
+  for _ in 0..=pointers.size / 2 {
+    number = u32(rng.below(objects.unused_number()))
+    objects.memory.store_le32(pointers[rng.below(pointers.size)], number)
+  }
+
+  for at in pointers { objects.check_answers(at) }
+}
+
 // Tries every operation at an address, as every class.
 fn Objects.check_answers(self, at: Int) {
   tables = @classes.tables
@@ -68,12 +92,12 @@ fn Objects.check_answers(self, at: Int) {
       @check_inside(tables.upcast(@memory, at, upcast), to)
     }
 
-    for name in ["a", "v"] {
+    for name in field_names {
       access = @classes.field(from, name) catch _ { continue }
       expect 0 <= tables.field(@memory, at, access) <= @memory.size - access.size
     }
 
-    for name in ["f", "g", "h"] {
+    for name in method_names {
       target = tables.dispatch(@memory, at, @classes.call(from, name)) catch _ { continue }
       method = @classes.method(target.method)
       expect method.name == name
