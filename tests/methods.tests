@@ -54,6 +54,12 @@ test "an override doesn't compete with one that it inherits from" {
   expect run_f(classes, each("D", "D A", "D B")) == "C@24"
 }
 
+// g++ 12 calls this ambiguous if V is listed first.
+test "an override settles a shared base's ambiguous name, whatever the order of the parents" {
+  classes = hierarchy(["L | f", "R | f", "V: L R", "O: *V | f", each("D: O *V", "D: *V O")])
+  expect run_f(classes, each("D", "D L", "D R")) == "O@0"
+}
+
 test "each copy of a repeated base has its own override, so a call has to choose one" {
   classes = hierarchy(["A | f", "B: A | f", "C: A | f", "D: B C"])
   expect run_f(classes, "D B A") == "B@0" and run_f(classes, "D C A") == "C@8"
