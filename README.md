@@ -51,7 +51,7 @@ Those steps work on any object that has such a part, even one whose class is add
 | `cast(memory, at, from, to)` | Casts up, down or across, like `dynamic_cast`. It gives none if the object has no such part. |
 | `table_at(memory, at, class)` | Gives a part's table, which says what the whole object is and where it starts. |
 
-An address that isn't a part of the expected class fails with `BadAddress`. But an aligned field, or leftover bytes, that happen to hold a suitable table's number can't be told from an object.
+An address that isn't a part of the expected class fails with `BadAddress`. But an aligned word that holds a suitable table's number can't be told from an object, even if it's a field, or is left from an object that was partly overwritten.
 
 ## The layout
 Every part begins with a table pointer, which holds its table's number, little-endian. A class uses the same one as its first unshared parent. Then come the other unshared parents and the fields, in the order declared, and a child fills its parent's tail padding. Shared bases go last. Pointers are 8 bytes, or 4 with `Hierarchy.new(Options { pointer_size: 4 })`.
@@ -65,6 +65,8 @@ A class keeps a record and at most one table for each of its parts. Each table h
 - Each unshared diamond doubles an object's parts.
 - A chain in which each class shares the one before costs the cube of its length. With two methods in each class, 400 classes take 120 MB, and 800 take 800 MB.
 
+Where there are shared bases, `add` also reads every method that their heirs declare, which takes time but no lasting memory. A chain of 1,000 classes that each override the same 1,000 methods of a shared base takes 7 s. A call of `field` or `call` may look at every part of its class, so keep the answers that you need again.
+
 `Options.max_parts` limits the parts of one object, which stops the doubling. It isn't a limit on memory or time. With a `max_parts` of n, one class can still have n tables with n(n - 1)/2 shared offsets among them, at 8 bytes each, and a refusal can name up to n paths of up to n names. If you don't trust the classes, also limit how many there are, how many fields and methods each has, and how long their names are.
 
 ## What's proved, and what's tested
@@ -77,7 +79,7 @@ These are proved for every Hierarchy, of the calls that return. The claims are i
 - Whatever the bytes hold, `table_at` only accepts an address that's aligned for a pointer. The table that it returns is for the class that was asked for, and its whole object is inside the buffer. `upcast` and `cast` give a part of the right class in that object, and `field` gives one of its fields, of the right name and size.
 - No object has more than `max_parts` parts. Adding a class changes no earlier layout or table, so objects that were already built stay valid. A refused class changes nothing.
 
-Only tested: that a call runs the right override, that competing overrides and ambiguous names are refused, that a path is the first in declaration order, and that `add` accepts every valid class and gives it all of its unshared parts. The indexes into a table's `shared_offsets` and `slots` are checked at run time, and that no bytes make those checks fail is only tested.
+Only tested: that a call runs the right override on the right part, that a name means the most derived field or method, that competing overrides and ambiguous names are refused, that a path is the first in declaration order, and that `add` accepts every valid class and gives it all of its unshared parts. The indexes into a table's `shared_offsets` and `slots` are checked at run time, and that no bytes make those checks fail is only tested.
 - Every cast, call and field is compared with a plain model (tests/model.tests), on random hierarchies and on every choice of shared and unshared parents among four classes.
 - About 17,000 sizes, offsets, casts and calls are compared with g++, and so are the classes refused for competing overrides. That's skipped where there's no g++.
 - Damaged buffers and very large hierarchies have tests of their own.
