@@ -130,7 +130,6 @@ internal proof fn Tables.a_part_has_its_table(
     and table.object == class
     and table.offset == part.offset
 
-  @layouts.part_has_its_body(class, at)
   @layouts.address_is_aligned(class, at, start)
   unfold are_tables_of(@of(class), object, @layouts)
   if @of(class).find_where(table => table.serves(part, @layouts)) is some(n) {
