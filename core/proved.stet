@@ -165,15 +165,18 @@ spec fn field_span(classes: Hierarchy, class: ClassId, at: Int, name: Str) -> Sp
 // Whatever the bytes hold, an access leads to a field of that name, in the part that its upcast
 // leads to. So what's proved below of a layout's fields is true of the addresses that callers get.
 pub proof fn an_access_leads_to_its_field(
+  earlier: Hierarchy,
   classes: Hierarchy,
   memory: [u8],
   at: Int,
   class: ClassId,
   name: Str,
 ) {
+  require classes.extends(earlier)
+
   spec tables = classes.tables
 
-  claim if classes.field(class, name) returns access
+  claim if earlier.field(class, name) returns access
       and tables.table_at(memory, at, class) returns table
       and tables.upcast(memory, at, access.upcast) returns owner
       and tables.field(memory, at, access) returns address {
