@@ -1,21 +1,28 @@
 # Notes
 
 ## Open questions about the spec
-- **What if one path to a class is shared and another isn't?** C++ gives the object two copies, but SPEC.md says that a shared base appears exactly once. The unshared copy is already fixed inside a parent's layout, so the two can't be merged. Such a class is refused, with the paths named.
-- **What if "back" has two answers?** An object can hold two copies of a class that both lead to one shared base. The base's offset doesn't say which copy it was reached from, so the cast back is refused as ambiguous. It never guesses.
-- **When is a method with competing overrides refused?** If they compete for one part (a shared base), the class is refused when it's added, since that part's table can't be filled. If each has a part to itself (two unrelated parents, or two copies of a base), the class is accepted, and only a call that doesn't say which part it means is refused. C++ does the same.
-- **Does "using only those tables" allow type information?** `upcast`, `field` and `dispatch` read only the tables that an object points to, apart from checking the class. `cast` also searches the object's Layout, which `Tables` keeps, much as `dynamic_cast` uses RTTI. A compiler that emits its own `cast` has to emit each class's parts too. The alternative is a list of parts in every Table.
+None.
 
 ## Rules that must always hold
 1. A shared base appears exactly once in an object, however many paths lead to it.
 2. Writing one field never changes another, or a table pointer. Each is aligned, and inside its object.
-3. Casting to a base and back returns the original offset, and never another part's.
+3. Casting to a base and back returns the original offset, and never another part's. If several copies of the class lead to one shared base, the way back is refused as ambiguous.
 4. A cast with more than one answer is refused, with the competing paths named. One with a single answer isn't.
 5. A call runs the most derived override, on that override's own part. If two overrides compete, it's refused with their paths named.
 6. What I compiled against a class works on that class's part of any object, including classes that are added later.
 7. A refusal changes nothing, and building an object touches no byte outside it.
+8. Every part is constructed exactly once, after all the parts that it inherits from, and is destroyed in the reverse order.
+9. At every step, no call, cast or field access reaches a part that isn't live, and a cast to a base and back behaves as in a whole object.
+10. Moving between steps never changes a field, or a byte outside the object.
+11. A half-built part never passes for a finished object of its class.
+12. Asking for steps changes no existing layout, table or object, and asking again gives the same steps and tables. A program that never asks pays nothing for them.
 
 ## Other rules
+- A class that inherits one base both shared and unshared is refused, with the paths named.
+- If overrides compete for one part (a shared base), the class is refused when it's added. If each has a part to itself (two unrelated parents, or two copies of a base), the class is accepted, and only a call that doesn't say which part it means is refused.
+- `upcast`, `field` and `dispatch` read only the tables that an object points to, apart from checking the address. `cast` may also search layouts, as type information, so a compiler that emits its own has to emit each class's parts too.
+- There's no budget for work: `max_parts` is the only limit that a caller can set.
+- Casts trust the bytes: they check the one pointer that they're given, and not the object's others.
 - Fields and methods have separate names, so a field never hides a method.
 - A class may name a parent that it also inherits through another. Unless that's shared, it then has two copies, and a cast to it is ambiguous.
 - Listing a parent twice is refused, even as shared.
@@ -26,3 +33,8 @@
 - A refused cast to a base names paths from the class that's cast. Any other names them from the whole object's class.
 - An id, Upcast, FieldAccess or Call from another Hierarchy is the caller's bug. It panics, or means something else.
 - `tables = classes.tables` is a snapshot. Using it to build a class that's added afterward panics.
+- Shared bases are constructed first: the parents are walked depth first in declared order, and each shared base is taken the first time that all its own parents have been walked. The class itself comes last. Directly before each of these come its unshared parents in declared order, each preceded likewise by its own.
+- At a step, that step's part and the parts that it inherits from are live, and behave as a whole object of that part's class would, at their real addresses. Any other part is a bad address, and a table pointer that no live part uses holds zero. The last step is the finished object.
+- Beginning an object zeroes it, and is refused just when building it would be. Moving back from the first step ends it, with all its table pointers zero.
+- A move is refused as a bad address if the object isn't at the step that the caller says, if it isn't wholly inside the buffer, or if it's forward from the last step. Its time doesn't depend on parts that are live at neither step.
+- Any part of a finished object leads to the whole object, so that it can be destroyed. A part of a half-built or ended object is refused as a bad address.
