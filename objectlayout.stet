@@ -41,6 +41,8 @@ pub type FieldAccess = lookup.FieldAccess
 pub type Call = method.Call
 pub type Target = runtime.Target
 
+pub type Step = runtime.Step
+
 pub type Refusal = refusal.Refusal
 pub type InheritancePath = refusal.InheritancePath
 pub type BadAddress = runtime.BadAddress

@@ -62,6 +62,9 @@ pub fn Hierarchy.add(edit self, class: Class) -> ClassId fails Refusal {
   id
 }
 
+// Makes a class's construction steps, unless that's been done, and keeps them in `tables`.
+pub fn Hierarchy.add_steps(edit self, class: ClassId) { @tables.add_steps(class) }
+
 // Whether this has the options, layouts and tables of an earlier Hierarchy, and perhaps more.
 pub spec fn Hierarchy.extends(self, earlier: Hierarchy) -> Bool { @tables.extends(earlier.tables) }
 

@@ -4,13 +4,14 @@
 // Nothing here knows an object's class except from its bytes. Those may hold anything, so each
 // table pointer is checked as it's read.
 
-part proofs/runtime
+part steps, proofs/runtime
 
 import ./alignment { is_aligned }
 import ./declaration { Options, PointerSize }
 import ./layout { ClassId, Entry, Layout, Layouts }
 import ./lookup { FieldAccess, Upcast }
 import ./method { Call, MethodId }
+import ./order
 import ./refusal { Refusal }
 import ./table { Table, are_in_order, are_tables_of }
 
@@ -20,6 +21,8 @@ pub type Tables {
   all: List<Table> = [],
   // The tables of class n are `all[starts[n]..starts[n + 1]]`.
   starts: List<u32> = [0],
+  // Only the classes whose steps have been asked for are here.
+  steps_by_class: Map<ClassId, List<Step>> = Map(),
 }
   claim @starts.size == @layouts.classes.size + 1 and @starts[@layouts.classes.size] == @all.size
   claim every n in 0..@layouts.classes.size { @starts[n] <= @starts[n + 1] <= @all.size }

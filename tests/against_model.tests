@@ -83,6 +83,7 @@ fn Pair.add(edit self, class: Class) {
 
   expect faults.is_empty() and not is_over_limit
   @ids.push(id)
+  @real.add_steps(id)
 }
 
 // Whether a refusal has the right reason, and the first path from `start` to each rival.
@@ -135,6 +136,7 @@ fn Pair.check_bytes(self, class: ClassId) {
 fn Pair.check_object(self, class: ClassId) {
   built = @build(class)
   @check_nothing_overlaps(built)
+  @check_order(built)
   for piece, at in built.addresses {
     for to in @ids {
       @check_upcast(built, piece, at, to)
@@ -195,6 +197,20 @@ fn Pair.check_nothing_overlaps(self, built: Built) {
   }
 
   expect end <= built.memory.size
+}
+
+fn Pair.check_order(self, built: Built) {
+  steps = @real.tables.steps(@ids[built.object.class()])
+  pieces = @model.steps(built.object)
+  start = built.addresses[built.object]
+  expect steps.map(step => (Int(step.class), start + step.offset))
+    == pieces.map(piece => (piece.class(), built.addresses[piece]))
+
+  // Whatever the order, each piece has one step, and what it inherits from is ready by then.
+  expect steps.map(step => Int(step.part)).sorted() == List.filled_by(built.addresses.size, n => n)
+  for n, piece in pieces {
+    expect @model.parents(piece).all(parent => pieces[..n].has(parent))
+  }
 }
 
 fn Pair.check_upcast(self, built: Built, piece: Piece, at: Int, to: ClassId) {

@@ -8,6 +8,8 @@ pub data Piece { is_in_shared_base: Bool, way: List<Int> }
 
 pub fn Piece.class(self) -> Int { @way[@way.size - 1] }
 
+fn Piece.is_shared_base(self) -> Bool { @is_in_shared_base and @way.size == 1 }
+
 pub fn whole(class: Int) -> Piece { Piece { is_in_shared_base: false, way: [class] } }
 
 pub data Model { classes: List<Class> = [] }
@@ -98,4 +100,24 @@ pub fn Model.shared_classes(self, object: Piece) -> List<Int> {
       .filter(parent => parent.is_shared)
       .map(parent => Int(parent.class))
   })
+}
+
+// An object's pieces, in the order of their constructors.
+pub fn Model.steps(self, object: Piece) -> List<Piece> {
+  var shared_bases = List<Piece>()
+  @take_shared_bases(object, edit shared_bases)
+  (shared_bases + [object]).flat_map(piece => @after_unshared_parents(piece))
+}
+
+// Walks every path, and takes a shared base the first time that all its parents have been walked.
+fn Model.take_shared_bases(self, piece: Piece, edit taken: List<Piece>) {
+  for parent in @parents(piece) {
+    @take_shared_bases(parent, edit taken)
+    if parent.is_shared_base() { _ = taken.push_unique(parent) }
+  }
+}
+
+fn Model.after_unshared_parents(self, piece: Piece) -> List<Piece> {
+  unshared = @parents(piece).filter(parent => not parent.is_shared_base())
+  unshared.flat_map(parent => @after_unshared_parents(parent)) + [piece]
 }

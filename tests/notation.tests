@@ -10,6 +10,31 @@ pub fn hierarchy(declarations: [Str], options: Options = Options {}) -> Hierarch
   classes
 }
 
+pub fn bats() -> Hierarchy {
+  hierarchy([
+    "Animal | age=8 move",
+    "Mammal: *Animal | fur=8",
+    "Flyer: *Animal | span=8 move",
+    "Bat: Mammal Flyer | pitch=8 move",
+  ])
+}
+
+pub fn streams() -> Hierarchy {
+  declarations = [
+    "Log | write",
+    "Base",
+    "Tag",
+    "Stream: Base *Log | write",
+    "Pipe: Tag *Stream",
+    "File: *Log *Stream | write",
+  ]
+  hierarchy(declarations, Options { pointer_size: 4 })
+}
+
+pub fn robots() -> Hierarchy {
+  hierarchy(["Hub", "Arm: *Hub", "Left: Arm", "Right: Arm", "Robot: Left Right"])
+}
+
 pub fn parse(classes: Hierarchy, declaration: Str) -> Class {
   (head, members) = declaration.cut('|')
   (name, parents) = head.cut(':')
