@@ -32,6 +32,7 @@ pub type SharedBase = layout.SharedBase
 pub type PlacedField = layout.PlacedField
 
 pub type Table = table.Table
+pub type Distance = table.Distance
 pub type Slot = table.Slot
 pub type MethodId = method.MethodId
 pub type Method = method.Method
@@ -42,6 +43,7 @@ pub type Call = method.Call
 pub type Target = runtime.Target
 
 pub type Step = runtime.Step
+pub type Pointer = runtime.Pointer
 
 pub type Refusal = refusal.Refusal
 pub type InheritancePath = refusal.InheritancePath

@@ -109,3 +109,8 @@ pub fn Hierarchy.call(self, class: ClassId, name: Str) -> Call fails Refusal {
 pub fn Hierarchy.describe(self, class: ClassId) -> Text {
   listing.describe(@tables, @methods, class)
 }
+
+// Lists a class's steps, which `add_steps` has to have made, and the tables at each.
+pub fn Hierarchy.describe_steps(self, class: ClassId) -> Text {
+  listing.describe_steps(@tables, @methods, class)
+}

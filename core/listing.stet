@@ -27,21 +27,44 @@ internal fn describe(tables: Tables, methods: Methods, class: ClassId) -> Text {
   rows.sort_by(row => row.0)
 
   var text = "{layout.name}: {layout.size} bytes, aligned to {layout.align}\n"
-  for (offset, row) in rows { text += "{"{offset}".pad_start(6)}  {row}\n" }
+  for (offset, row) in rows { text += row_at(offset, row) }
   for table in tables.of(class) { text += table_rows(layouts, methods, table) }
   text
 }
+
+internal fn describe_steps(tables: Tables, methods: Methods, class: ClassId) -> Text {
+  layouts = tables.layouts
+  layout = layouts.classes[class]
+
+  var text = ""
+  for n, step in tables.steps(class) {
+    state = if step.part == 0 { "finished" } else { "half-built" }
+    text += "{layout.name}, step {n}: {state} {layouts.classes[step.class].name} at {step.offset}\n"
+    pointers = step.pointers.sorted_by(pointer => pointer.offset)
+    for pointer in pointers {
+      text += row_at(pointer.offset, pointer_row(layouts, layout, tables.numbered(pointer.table)))
+    }
+
+    for pointer in pointers {
+      text += table_rows(layouts, methods, tables.numbered(pointer.table))
+    }
+  }
+
+  text
+}
+
+fn row_at(offset: Int, row: Str) -> Text { "{"{offset}".pad_start(6)}  {row}\n" }
 
 fn pointer_row(layouts: Layouts, layout: Layout, table: Table) -> Text {
   names = table.classes.reversed().map(class => {
     layouts.classes[class].name + if layout.shared_bases.has(class) { " (shared)" } else { "" }
   })
 
-  "pointer to table {table.number}, for {names.join(", ")}"
+  "pointer to table {label(table)}, for {names.join(", ")}"
 }
 
 fn table_rows(layouts: Layouts, methods: Methods, table: Table) -> Text {
-  var text = "  table {table.number}\n"
+  var text = "  table {label(table)}\n"
   owner = layouts.classes[table.classes[table.classes.size - 1]]
   for base, found in owner.shared_bases {
     distance = signed(table.shared_offsets[found.slot])
@@ -55,6 +78,11 @@ fn table_rows(layouts: Layouts, methods: Methods, table: Table) -> Text {
   }
 
   text
+}
+
+// A half-built table's number has its top bit set, which is easier to read in hexadecimal.
+fn label(table: Table) -> Text {
+  if table.is_half_built() { "0x{Int(table.number).hex(8)}" } else { "{table.number}" }
 }
 
 fn signed(distance: Int) -> Text {

@@ -8,12 +8,13 @@ part steps, proofs/runtime
 
 import ./alignment { is_aligned }
 import ./declaration { Options, PointerSize }
-import ./layout { ClassId, Entry, Layout, Layouts }
+import ./half_built { HalfBuilt, Site }
+import ./layout { ClassId, Entry, Layout, Layouts, Part }
 import ./lookup { FieldAccess, Upcast }
 import ./method { Call, MethodId }
 import ./order
 import ./refusal { Refusal }
-import ./table { Table, are_in_order, are_tables_of }
+import ./table { Table, are_in_order, are_tables_of, first_half_built }
 
 // All that's needed at run time: each class's layout, as its type information, and its tables.
 pub type Tables {
@@ -23,7 +24,9 @@ pub type Tables {
   starts: List<u32> = [0],
   // Only the classes whose steps have been asked for are here.
   steps_by_class: Map<ClassId, List<Step>> = Map(),
+  half_built: List<HalfBuilt> = [],
 }
+  claim @all.size < first_half_built
   claim @starts.size == @layouts.classes.size + 1 and @starts[@layouts.classes.size] == @all.size
   claim every n in 0..@layouts.classes.size { @starts[n] <= @starts[n + 1] <= @all.size }
   claim every n, object in @layouts.classes {
@@ -51,6 +54,7 @@ internal fn Tables.new(options: Options) -> Tables { Tables { layouts: Layouts.n
 internal fn Tables.next_number(self) -> u32 { u32(@all.size + 1) }
 
 internal fn Tables.add_class(edit self, take layout: Layout, take tables: List<Table>) {
+  require @all.size + tables.size < first_half_built
   proved require @layouts.can_add(layout)
 
   spec grown = (old @layouts).with_class(old layout)

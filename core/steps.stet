@@ -2,8 +2,19 @@
 
 part of runtime
 
-// One part's turn to be constructed or destroyed. `part` is its position in the object's `parts`.
-pub data Step { part: u32, class: ClassId, offset: Size }
+// One part's turn to be constructed or destroyed. That part and those that it inherits from are
+// live. Offsets are from the start of the whole object.
+pub data Step {
+  // The part's position in the object's `parts`, and its class and offset.
+  part: u32,
+  class: ClassId,
+  offset: Size,
+  // The table pointers that live parts use. The object's others hold zero.
+  pointers: List<Pointer>,
+}
+
+// A table pointer, and the number of the table that it holds.
+pub data Pointer { offset: Size, table: u32 }
 
 // Returns a step for each of a class's parts, in the order of their constructors. Destructors run
 // in the reverse order.
@@ -11,11 +22,39 @@ pub fn Tables.steps(self, class: ClassId) -> [Step] {
   @steps_by_class.get(class) else panic("call Hierarchy.add_steps before taking its tables")
 }
 
+// Returns the table that has a number, whether it's for a finished object or a half-built one.
+pub fn Tables.numbered(self, number: u32) -> read Table {
+  if number < first_half_built {
+    @all[number - 1]
+  } else {
+    @half_built[number - first_half_built].table
+  }
+}
+
 internal fn Tables.add_steps(edit self, class: ClassId) {
   if @steps_by_class.has(class) { return }
 
-  parts = @layouts.classes[class].parts
-  @steps_by_class[class] = order.construction_order(@layouts, class).map(part => {
-    Step { part, class: parts[part].class, offset: parts[part].offset }
-  })
+  var steps = List<Step>()
+  for part in order.construction_order(@layouts, class) {
+    steps.push(@add_step(Site { whole: class, part }))
+  }
+
+  @steps_by_class[class] = steps
+}
+
+// Each step has tables to itself, so a pointer says which step its object is at.
+fn Tables.add_step(edit self, site: Site) -> Step {
+  Part { class, offset, .. } = @layouts.classes[site.whole].parts[site.part]
+  originals = @of(class)
+  if site.part == 0 {
+    finished = originals.map(table => Pointer { offset: table.offset, table: table.number })
+    return Step { part: 0, class, offset, pointers: finished }
+  }
+
+  first = first_half_built + u32(@half_built.size)
+  made =
+    List.filled_by(originals.size, n => HalfBuilt.new(@layouts, site, originals[n], first + u32(n)))
+  pointers = made.map(new => Pointer { offset: offset + new.table.offset, table: new.table.number })
+  @half_built.append(made)
+  Step { part: site.part, class, offset, pointers }
 }

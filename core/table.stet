@@ -7,10 +7,12 @@ import ./method { MethodId }
 pub data Table {
   // What the table pointer holds. Tables are numbered from 1, so zeroed memory is never an object.
   number: u32,
-  // The class of the whole object, its size, and where in it the pointer is.
+  // The class of the whole object, its size, and where in it the pointer is. While an object is
+  // half-built, these are of its step's part. The size then leaves out the shared bases, which lie
+  // elsewhere, and the offset is negative if one lies before the part.
   object: ClassId,
   object_size: Size,
-  offset: Size,
+  offset: Distance,
   // The classes whose parts begin at the pointer. Each is the primary parent of the next, so a
   // class has the same position in every table that lists it.
   classes: List<ClassId>,
@@ -19,6 +21,14 @@ pub data Table {
   // A slot for each method name that those classes declare.
   slots: List<Slot>,
 }
+
+pub type Distance = Int where -(1 << 56) <= it <= 1 << 56
+
+// The tables of half-built objects are numbered from here. So the others need no flag, and their
+// numbers don't depend on which steps have been asked for.
+internal const first_half_built: u32 = 1 << 31
+
+pub fn Table.is_half_built(self) -> Bool { @number >= first_half_built }
 
 // The method to run, and what to add to the table pointer's address to get that method's own part.
 pub data Slot { method: MethodId, adjustment: Int }
