@@ -36,5 +36,6 @@ None.
 - Shared bases are constructed first: the parents are walked depth first in declared order, and each shared base is taken the first time that all its own parents have been walked. The class itself comes last. Directly before each of these come its unshared parents in declared order, each preceded likewise by its own.
 - At a step, that step's part and the parts that it inherits from are live, and behave as a whole object of that part's class would, at their real addresses. Any other part is a bad address, and a table pointer that no live part uses holds zero. The last step is the finished object.
 - Beginning an object zeroes it, and is refused just when building it would be. Moving back from the first step ends it, with all its table pointers zero.
-- A move is refused as a bad address if the object isn't at the step that the caller says, if it isn't wholly inside the buffer, or if it's forward from the last step. Its time doesn't depend on parts that are live at neither step.
+- A move is refused as a bad address if the object isn't at the step that the caller says, if it isn't wholly inside the buffer, or if it's forward from the last step. Its time doesn't depend on parts that are live at neither step, so it checks every pointer that it would write, and trusts the others to be zero.
+- Using a class's steps panics unless `add_steps` made them before the `tables` were taken.
 - Any part of a finished object leads to the whole object, so that it can be destroyed. A part of a half-built or ended object is refused as a bad address.

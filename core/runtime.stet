@@ -4,7 +4,7 @@
 // Nothing here knows an object's class except from its bytes. Those may hold anything, so each
 // table pointer is checked as it's read.
 
-part steps, proofs/runtime
+part moves, steps, proofs/runtime
 
 import ./alignment { is_aligned }
 import ./declaration { Options, PointerSize }
@@ -37,7 +37,7 @@ pub type Tables {
 // The method that a call runs, and the address to pass it, which is a part of that method's class.
 pub data Target { method: MethodId, at: Int }
 
-pub type BadAddress = out_of_bounds(Int) | misaligned(Int) | not_a_part(Int)
+pub type BadAddress = out_of_bounds(Int) | misaligned(Int) | not_a_part(Int) | wrong_step(Int)
 
 pub BadAddress is Shown {
   fn text(self) -> Text {
@@ -45,6 +45,7 @@ pub BadAddress is Shown {
       :out_of_bounds(at) => "the object at {at} isn't inside the buffer"
       :misaligned(at) => "{at} isn't aligned for this class"
       :not_a_part(at) => "no part of this class begins at {at}"
+      :wrong_step(at) => "the object at {at} isn't at a step that allows this"
     }
   }
 }
@@ -126,12 +127,17 @@ pub fn Tables.build(self, edit memory: [u8], at: Int, class: ClassId) fails BadA
     at <= other < at + size or memory[other] == (old memory)[other]
   }
 
+  @make_room(edit memory, at, class)
+  @write_pointers(edit memory, at, class)
+}
+
+// Zeroes the bytes for an object, if it can go at an address.
+inline fn Tables.make_room(self, edit memory: [u8], at: Int, class: ClassId) fails BadAddress {
   layout = @layouts.classes[class]
   if not 0 <= at <= memory.size - layout.size { fail :out_of_bounds(at) }
   if at & (layout.align - 1) != 0 { fail :misaligned(at) }
 
   memory[at..at + layout.size].fill(0)
-  @write_pointers(edit memory, at, class)
 }
 
 // Builds an object at the first aligned address after the buffer's end, and returns that address.

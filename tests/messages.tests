@@ -19,3 +19,4 @@ test last_refusal {
 expect "{BadAddress.out_of_bounds(8)}" == "the object at 8 isn't inside the buffer"
 expect "{BadAddress.misaligned(3)}" == "3 isn't aligned for this class"
 expect "{BadAddress.not_a_part(8)}" == "no part of this class begins at 8"
+expect "{BadAddress.wrong_step(8)}" == "the object at 8 isn't at a step that allows this"

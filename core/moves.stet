@@ -1,0 +1,70 @@
+// Takes an object through its steps. The caller runs the constructor or destructor at each, and
+// says which step the object is at, as a position in `steps(class)`.
+
+part of runtime
+
+// Zeroes an object's bytes, and puts it at step 0.
+pub fn Tables.begin(self, edit memory: [u8], at: Int, class: ClassId) fails BadAddress {
+  first = @steps(class)[0]
+  @make_room(edit memory, at, class)
+  @replace_pointers(edit memory, at, [], first.pointers)
+}
+
+// Moves an object from a step to the next. At its last step it's finished, and can go no further.
+pub fn Tables.move_forward(self, edit memory: [u8], at: Int, class: ClassId, step: Int)
+    fails BadAddress {
+  steps = @steps(class)
+  if not 0 <= step < steps.size - 1 { fail :wrong_step(at) }
+  @move(edit memory, at, class, steps[step].pointers, steps[step + 1].pointers)
+}
+
+// Moves an object from a step to the one before. From step 0 that ends it, and leaves all of its
+// table pointers zero.
+pub fn Tables.move_back(self, edit memory: [u8], at: Int, class: ClassId, step: Int)
+    fails BadAddress {
+  steps = @steps(class)
+  if not 0 <= step < steps.size { fail :wrong_step(at) }
+  earlier = if step == 0 { [] } else { steps[step - 1].pointers[..] }
+  @move(edit memory, at, class, steps[step].pointers, earlier)
+}
+
+// This checks every pointer that it writes. It reads no others, so that a large object's steps
+// don't each cost all of its parts.
+fn Tables.move(self, edit memory: [u8], at: Int, class: ClassId, from: [Pointer], to: [Pointer])
+    fails BadAddress {
+  if not 0 <= at <= memory.size - @layouts.classes[class].size { fail :out_of_bounds(at) }
+  if at & (@layouts.options.pointer_size - 1) != 0 { fail :misaligned(at) }
+
+  for pointer in from {
+    if @load_pointer(memory, at + pointer.offset) != pointer.table { fail :wrong_step(at) }
+  }
+
+  for pointer in to {
+    table = @load_pointer(memory, at + pointer.offset) else fail :wrong_step(at)
+    if table != 0 and not has_pointer(from, Pointer { offset: pointer.offset, table }) {
+      fail :wrong_step(at)
+    }
+  }
+
+  @replace_pointers(edit memory, at, from, to)
+}
+
+// A step's tables have consecutive numbers, so there's no need to search.
+fn has_pointer(pointers: [Pointer], pointer: Pointer) -> Bool {
+  pointers.get(Int(pointer.table) - pointers[0].table) == pointer
+}
+
+// Returns none if the pointer's value is too large to be a table's number.
+fn Tables.load_pointer(self, memory: [u8], at: Int) -> u32? {
+  if @layouts.options.pointer_size == 8 {
+    u32.of(memory.load_le64(at))
+  } else {
+    memory.load_le32(at)
+  }
+}
+
+// The high half of each 8-byte pointer has to be zero already.
+fn Tables.replace_pointers(self, edit memory: [u8], at: Int, from: [Pointer], to: [Pointer]) {
+  for pointer in from { memory.store_le32(at + pointer.offset, 0) }
+  for pointer in to { memory.store_le32(at + pointer.offset, pointer.table) }
+}
