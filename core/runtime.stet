@@ -201,7 +201,7 @@ internal spec fn Tables.table_named(self, memory: [u8], at: Int, class: ClassId)
 }
 
 // Returns the table of the part at an address, which has to be of the given class. The table says
-// what the whole object is, and where it starts.
+// what the whole object is, and where it starts. While it's half-built, that's its step's part.
 pub inline fn Tables.table_at(self, memory: [u8], at: Int, class: ClassId) -> read Table
     fails BadAddress {
   from self
@@ -225,11 +225,33 @@ pub inline fn Tables.table_at(self, memory: [u8], at: Int, class: ClassId) -> re
   }
 
   if at & (@layouts.options.pointer_size - 1) != 0 { fail :misaligned(at) }
-  if not 1 <= pointer <= @all.size { fail :not_a_part(at) }
+  if not 1 <= pointer <= @all.size { return @half_built_table(memory.size, at, class, pointer) }
   table = @all[Int(pointer) - 1]
   if table.classes.get(@layouts.classes[class].depth) != class { fail :not_a_part(at) }
   if not 0 <= at - table.offset <= memory.size - table.object_size { fail :out_of_bounds(at) }
   table
+}
+
+// The rest of `table_at`, for a pointer that isn't to a finished object's table.
+fn Tables.half_built_table(
+  self,
+  memory_size: Size,
+  at: Int,
+  class: ClassId,
+  pointer: u64,
+) -> read Table fails BadAddress {
+  if pointer < first_half_built or pointer - first_half_built >= @half_built.size {
+    fail :not_a_part(at)
+  }
+
+  found = @half_built[Int(pointer - first_half_built)]
+  if found.table.classes.get(@layouts.classes[class].depth) != class { fail :not_a_part(at) }
+
+  // The live parts can be anywhere in the object that's being built, so all of that has to fit.
+  whole = @layouts.classes[found.site.whole]
+  start = at - found.table.offset - whole.parts[found.site.part].offset
+  if not 0 <= start <= memory_size - whole.size { fail :out_of_bounds(at) }
+  found.table
 }
 
 // Given the address of an `upcast.from` part, returns that of its `upcast.to` part.
@@ -261,7 +283,8 @@ pub fn Tables.dispatch(self, memory: [u8], at: Int, call: Call) -> Target fails 
 // the same object, or none if it has no such part.
 //
 // If the object has several, the answer is the one that this part inherits from, or the one that
-// inherits from this part. If that doesn't single one out, the cast is refused.
+// inherits from this part. If that doesn't single one out, the cast is refused. In a
+// half-built object, only the live parts count.
 pub fn Tables.cast(self, memory: [u8], at: Int, from: ClassId, to: ClassId) -> Int?
     fails BadAddress | Refusal {
   claim if succeeds and @table_named(memory, at, from) is some(table) {
@@ -300,6 +323,20 @@ pub fn Tables.cast(self, memory: [u8], at: Int, from: ClassId, to: ClassId) -> I
   }
 
   table = @table_at(memory, at, from)
+  if table.is_half_built() { return @cast_among_live_parts(table, at, from, to) }
+  at - table.offset + try @offset_of_cast(table, from, to)
+}
+
+// The answer is the one that a whole object of the step's class gives, at its real address.
+fn Tables.cast_among_live_parts(self, table: Table, at: Int, from: ClassId, to: ClassId) -> Int? {
+  HalfBuilt { site, original, .. } = @half_built[table.number - first_half_built]
+  whole_table = @all[original - 1]
+  offset = try @offset_of_cast(whole_table, from, to)
+  at - site.relocate(@layouts, whole_table.offset) + site.relocate(@layouts, offset)
+}
+
+// Where a cast leads, from the start of a finished object.
+inline fn Tables.offset_of_cast(self, table: Table, from: ClassId, to: ClassId) -> Int? {
   prove table.suits(from, @layouts.classes[table.object], @layouts)
   proof if lookup.upcast(@layouts, from, to) returns upcast {
     @an_upcast_finds_its_base(table, upcast)
@@ -308,8 +345,8 @@ pub fn Tables.cast(self, memory: [u8], at: Int, from: ClassId, to: ClassId) -> I
   object = @layouts.classes[table.object]
   match object.copies(to) {
     [] => none
-    [only] => at - table.offset + object.parts[only.part].offset
-    copies => at + @distance_to_copy(table, from, to, copies)
+    [only] => object.parts[only.part].offset
+    copies => table.offset + @distance_to_copy(table, from, to, copies)
   }
 }
 

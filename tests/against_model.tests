@@ -136,7 +136,12 @@ fn Pair.check_bytes(self, class: ClassId) {
 fn Pair.check_object(self, class: ClassId) {
   built = @build(class)
   @check_nothing_overlaps(built)
+  @check_answers(built)
   @check_order(built)
+  @check_steps(built)
+}
+
+fn Pair.check_answers(self, built: Built) {
   for piece, at in built.addresses {
     for to in @ids {
       @check_upcast(built, piece, at, to)
@@ -210,6 +215,51 @@ fn Pair.check_order(self, built: Built) {
   expect steps.map(step => Int(step.part)).sorted() == List.filled_by(built.addresses.size, n => n)
   for n, piece in pieces {
     expect @model.parents(piece).all(parent => pieces[..n].has(parent))
+  }
+}
+
+// Takes an object through its steps and back. At each, it has to answer as the step's piece would.
+fn Pair.check_steps(self, finished: Built) {
+  (tables, class) = (@real.tables, @ids[finished.object.class()])
+  start = finished.addresses[finished.object]
+  pieces = @model.steps(finished.object)
+
+  // Every byte that isn't in a table pointer gets a value that no move may change.
+  var ended = List.filled(finished.memory.size + 1, u8(0xff))
+  for _, at in finished.addresses { ended[at..at + @options.pointer_size].fill(0) }
+  var memory = copy ended
+  tables.begin(edit memory, start, class)
+  for at in start..finished.memory.size { memory[at] |= ended[at] }
+
+  var history = List<List<u8>>()
+  for step, piece in pieces {
+    if step > 0 { tables.move_forward(edit memory, start, class, step - 1) }
+    history.push(memory)
+    live = Map.of(@model.within(piece), base => (base, finished.addresses[base]))
+    built = Built { memory, object: piece, addresses: live }
+    @check_only_live_pieces(built, finished)
+    if piece != finished.object { @check_answers(built) }
+  }
+
+  for step in reverse 0..pieces.size {
+    expect memory == history[step]
+    tables.move_back(edit memory, start, class, step)
+  }
+
+  expect memory == ended
+}
+
+fn Pair.check_only_live_pieces(self, built: Built, finished: Built) {
+  for piece, at in finished.addresses {
+    table = @real.tables.table_at(built.memory, at, @ids[piece.class()]) catch _ {
+      expect not built.addresses.has(piece)
+      expect built.addresses.values().has(at) or built.memory.le32(at) == 0
+      continue
+    }
+
+    expect built.addresses.has(piece) and table.is_half_built() == (built.object != finished.object)
+    expect Int(table.object) == built.object.class()
+    expect at - table.offset == built.addresses[built.object]
   }
 }
 

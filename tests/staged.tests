@@ -1,6 +1,6 @@
 // An object at address 0 that a test takes through its steps.
 
-import objectlayout { ClassId, Hierarchy }
+import objectlayout { ClassId, Hierarchy, Target }
 import ./notation { id }
 
 // Once the object has ended, `step` is -1.
@@ -24,4 +24,19 @@ pub fn Staged.move_to(edit self, step: Int) {
     @classes.tables.move_back(edit @memory, 0, @class, @step)
     @step -= 1
   }
+}
+
+pub fn Staged.cast(self, at: Int, from: Str, to: Str) -> Int? {
+  @classes.tables.cast(@memory, at, id(@classes, from), id(@classes, to))
+}
+
+pub fn Staged.call(self, at: Int, class: Str, method: Str) -> Text {
+  call = @classes.call(id(@classes, class), method)
+  @name_of(@classes.tables.dispatch(@memory, at, call))
+}
+
+// Says what a call runs, as in "Flyer.move@16".
+pub fn Staged.name_of(self, target: Target) -> Text {
+  method = @classes.method(target.method)
+  "{@classes.layout(method.class).name}.{method.name}@{target.at}"
 }
