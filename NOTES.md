@@ -38,4 +38,4 @@ None.
 - Beginning an object zeroes it, and is refused just when building it would be. Moving back from the first step ends it, with all its table pointers zero.
 - A move is refused as a bad address if the object isn't at the step that the caller says, if it isn't wholly inside the buffer, or if it's forward from the last step. Its time doesn't depend on parts that are live at neither step, so it checks every pointer that it would write, and trusts the others to be zero.
 - Using a class's steps panics unless `add_steps` made them before the `tables` were taken.
-- Any part of a finished object leads to the whole object, so that it can be destroyed. A part of a half-built or ended object is refused as a bad address.
+- Any part of a finished object leads to the whole object, so that it can be destroyed. A part of a half-built or ended object is refused as a bad address, and so is one whose object has had any of its table pointers overwritten.

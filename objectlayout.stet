@@ -44,6 +44,7 @@ pub type Target = runtime.Target
 
 pub type Step = runtime.Step
 pub type Pointer = runtime.Pointer
+pub type Object = runtime.Object
 
 pub type Refusal = refusal.Refusal
 pub type InheritancePath = refusal.InheritancePath

@@ -3,6 +3,9 @@
 
 part of runtime
 
+// A finished object's class and address.
+pub data Object { class: ClassId, at: Int }
+
 // Zeroes an object's bytes, and puts it at step 0.
 pub fn Tables.begin(self, edit memory: [u8], at: Int, class: ClassId) fails BadAddress {
   first = @steps(class)[0]
@@ -26,6 +29,22 @@ pub fn Tables.move_back(self, edit memory: [u8], at: Int, class: ClassId, step: 
   if not 0 <= step < steps.size { fail :wrong_step(at) }
   earlier = if step == 0 { [] } else { steps[step - 1].pointers[..] }
   @move(edit memory, at, class, steps[step].pointers, earlier)
+}
+
+// Given the address of any part of a finished object, returns that object. To destroy it, move it
+// back from its last step.
+pub fn Tables.finished_object(self, memory: [u8], at: Int, class: ClassId) -> Object
+    fails BadAddress {
+  found = @table_at(memory, at, class)
+  if found.is_half_built() { fail :wrong_step(at) }
+
+  // The first destructor runs before any move, so a leftover pointer has to be caught here.
+  start = at - found.offset
+  for table in @of(found.object) {
+    if @load_pointer(memory, start + table.offset) != table.number { fail :wrong_step(at) }
+  }
+
+  Object { class: found.object, at: start }
 }
 
 // This checks every pointer that it writes. It reads no others, so that a large object's steps

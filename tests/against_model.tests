@@ -251,7 +251,16 @@ fn Pair.check_steps(self, finished: Built) {
 
 fn Pair.check_only_live_pieces(self, built: Built, finished: Built) {
   for piece, at in finished.addresses {
-    table = @real.tables.table_at(built.memory, at, @ids[piece.class()]) catch _ {
+    class = @ids[piece.class()]
+    if built.object == finished.object {
+      object = @real.tables.finished_object(built.memory, at, class)
+      expect Int(object.class) == built.object.class()
+        and object.at == built.addresses[built.object]
+    } else {
+      expect @real.tables.finished_object(built.memory, at, class) fails _
+    }
+
+    table = @real.tables.table_at(built.memory, at, class) catch _ {
       expect not built.addresses.has(piece)
       expect built.addresses.values().has(at) or built.memory.le32(at) == 0
       continue
