@@ -10,8 +10,16 @@ import ./table { Slot, Table }
 // One part of an object, as a position in the `parts` of the object's class.
 internal data Site { whole: ClassId, part: u32 }
 
-// A table for the step of the part at `site`. It was made from the table numbered `original`.
-internal data HalfBuilt { table: Table, site: Site, original: u32 }
+// A table for the step of the part at `site`.
+internal data HalfBuilt {
+  table: Table,
+  site: Site,
+  // The number of the table that it was made from.
+  original: u32,
+  // Where its pointer is in the object that's being built, and that object's size.
+  offset: Size,
+  whole_size: Size,
+}
 
 // Given where a part begins in a whole object of the site's class, returns where it begins in the
 // object that the site is in.
@@ -41,5 +49,11 @@ internal fn HalfBuilt.new(layouts: Layouts, site: Site, original: Table, number:
     }),
   }
 
-  HalfBuilt { table, site, original: original.number }
+  HalfBuilt {
+    table,
+    site,
+    original: original.number,
+    offset: pointer,
+    whole_size: layouts.classes[site.whole].size,
+  }
 }

@@ -6,6 +6,7 @@
 
 part moves, steps, proofs/runtime
 
+import hint
 import ./alignment { is_aligned }
 import ./declaration { Options, PointerSize }
 import ./half_built { HalfBuilt, Site }
@@ -225,32 +226,22 @@ pub inline fn Tables.table_at(self, memory: [u8], at: Int, class: ClassId) -> re
   }
 
   if at & (@layouts.options.pointer_size - 1) != 0 { fail :misaligned(at) }
-  if not 1 <= pointer <= @all.size { return @half_built_table(memory.size, at, class, pointer) }
-  table = @all[Int(pointer) - 1]
-  if table.classes.get(@layouts.classes[class].depth) != class { fail :not_a_part(at) }
-  if not 0 <= at - table.offset <= memory.size - table.object_size { fail :out_of_bounds(at) }
-  table
-}
+  if 1 <= pointer <= @all.size {
+    table = @all[Int(pointer) - 1]
+    if table.classes.get(@layouts.classes[class].depth) != class { fail :not_a_part(at) }
+    if not 0 <= at - table.offset <= memory.size - table.object_size { fail :out_of_bounds(at) }
+    return table
+  }
 
-// The rest of `table_at`, for a pointer that isn't to a finished object's table.
-fn Tables.half_built_table(
-  self,
-  memory_size: Size,
-  at: Int,
-  class: ClassId,
-  pointer: u64,
-) -> read Table fails BadAddress {
-  if pointer < first_half_built or pointer - first_half_built >= @half_built.size {
+  if not first_half_built <= pointer < first_half_built + u64(@half_built.size) {
     fail :not_a_part(at)
   }
 
-  found = @half_built[Int(pointer - first_half_built)]
+  found = @half_built[Int(pointer) - first_half_built]
   if found.table.classes.get(@layouts.classes[class].depth) != class { fail :not_a_part(at) }
 
   // The live parts can be anywhere in the object that's being built, so all of that has to fit.
-  whole = @layouts.classes[found.site.whole]
-  start = at - found.table.offset - whole.parts[found.site.part].offset
-  if not 0 <= start <= memory_size - whole.size { fail :out_of_bounds(at) }
+  if not 0 <= at - found.offset <= memory.size - found.whole_size { fail :out_of_bounds(at) }
   found.table
 }
 
@@ -329,10 +320,11 @@ pub fn Tables.cast(self, memory: [u8], at: Int, from: ClassId, to: ClassId) -> I
 
 // The answer is the one that a whole object of the step's class gives, at its real address.
 fn Tables.cast_among_live_parts(self, table: Table, at: Int, from: ClassId, to: ClassId) -> Int? {
-  HalfBuilt { site, original, .. } = @half_built[table.number - first_half_built]
-  whole_table = @all[original - 1]
-  offset = try @offset_of_cast(whole_table, from, to)
-  at - site.relocate(@layouts, whole_table.offset) + site.relocate(@layouts, offset)
+  hint.no_inline()  // A second copy of the search in `cast` would slow it for finished objects.
+
+  found = @half_built[table.number - first_half_built]
+  offset = try @offset_of_cast(@all[found.original - 1], from, to)
+  at - found.offset + found.site.relocate(@layouts, offset)
 }
 
 // Where a cast leads, from the start of a finished object.
