@@ -1,6 +1,7 @@
-// Times laying out large hierarchies, and then casts and calls on a buffer of mixed objects.
+// Times laying out large hierarchies, then casts and calls on a buffer of mixed objects, and then
+// construction steps.
 
-import objectlayout { Class, ClassId, Field, Hierarchy, Parent }
+import objectlayout { BadAddress, Class, ClassId, Field, Hierarchy, Parent }
 import random
 
 fn unshared(class: ClassId) -> Parent { Parent { class } }
@@ -90,6 +91,31 @@ fn time_objects() {
   time_each("cast across", addresses, at => tables.cast(memory, at, base, interface) else 0)
 }
 
+// Times making the last class's steps, and then taking an object through them and back.
+fn time_steps<E>(title: Str, rounds: Int, fill: fn(edit Hierarchy, edit List<ClassId>) fails E)
+    fails E | BadAddress {
+  var classes = Hierarchy.new(), ids = List<ClassId>()
+  fill(edit classes, edit ids)
+  class = ids[ids.size - 1]
+  start = Clock.monotonic()
+  classes.add_steps(class)
+  made = Clock.monotonic()
+
+  tables = classes.tables
+  count = tables.steps(class).size
+  var memory = List.filled(classes.layout(class).size, u8(0))
+  for _ in 0..rounds {
+    tables.begin(edit memory, 0, class)
+    for step in 0..count - 1 { tables.move_forward(edit memory, 0, class, step) }
+    for step in reverse 0..count { tables.move_back(edit memory, 0, class, step) }
+  }
+
+  nanoseconds = (Clock.monotonic() - made).float_seconds() * 1e9 / F64(rounds * 2 * count)
+  Console.print(
+    "{title}: {count} steps in {(made - start).ms()} ms, {nanoseconds.to_fixed(1)} ns a move"
+  )
+}
+
 fn main() {
   time_layout(
     "100,000 classes",
@@ -106,4 +132,24 @@ fn main() {
     (edit classes, edit ids) => diamonds(edit classes, edit ids, 18, false),
   )
   time_objects()
+  time_steps(
+    "a shared diamond",
+    1_000_000,
+    (edit classes, edit ids) => diamonds(edit classes, edit ids, 1, true),
+  )
+  time_steps(
+    "a chain of 3,000",
+    100,
+    (edit classes, edit ids) => chain(edit classes, edit ids, 3_000),
+  )
+  time_steps(
+    "100,000 parents",
+    10,
+    (edit classes, edit ids) => wide(edit classes, edit ids, 100_000),
+  )
+  time_steps(
+    "14 unshared diamonds",
+    10,
+    (edit classes, edit ids) => diamonds(edit classes, edit ids, 14, false),
+  )
 }

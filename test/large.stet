@@ -8,6 +8,32 @@ fn check(is_right: Bool, what: Str) {
   if not is_right { fail WrongAnswer { what } }
 }
 
+// Takes an object through all of its steps and back, and checks that it's finished in between. This
+// takes about a second at most, unless each step costs all of the object's parts.
+fn construct_and_destroy(edit classes: Hierarchy, class: ClassId) {
+  start = Clock.monotonic()
+  classes.add_steps(class)
+  tables = classes.tables
+  count = tables.steps(class).size
+  check(count == classes.layout(class).parts.size, "a step for each part")
+
+  var built = List<u8>()
+  _ = tables.append(edit built, class)
+  var memory = List.filled(built.size, u8(0xff))
+  tables.begin(edit memory, 0, class)
+  for step in 0..count - 1 { tables.move_forward(edit memory, 0, class, step) }
+  check(memory == built, "the bytes at the last step")
+
+  first = tables.steps(class)[0]
+  check(
+    tables.finished_object(memory, first.offset, first.class).class == class,
+    "the whole object",
+  )
+  for step in reverse 0..count { tables.move_back(edit memory, 0, class, step) }
+  check(memory.all(byte => byte == 0), "the bytes of an ended object")
+  check(Clock.monotonic() - start < 20s, "the time to construct and destroy an object")
+}
+
 fn deep_chain() {
   var classes = Hierarchy.new(), memory = List<u8>()
   root = classes.add(Class { name: "Root", methods: ["f"] })
@@ -22,6 +48,7 @@ fn deep_chain() {
   target = classes.tables.dispatch(memory, base, classes.call(root, "f"))
   check(base == 8 and target.at == 0, "the chain's offsets")
   check(classes.method(target.method).class == last, "the chain's last override")
+  construct_and_destroy(edit classes, last)
 }
 
 // Every parent shares the root, and each has a shared base of its own that it overrides too.
@@ -57,6 +84,8 @@ fn many_parents() {
       "a parent's override",
     )
   }
+
+  construct_and_destroy(edit classes, child)
 }
 
 // Two classes implement every method of many shared interfaces, and a third inherits from both.
@@ -94,6 +123,8 @@ fn many_interfaces(is_shared: Bool, are_siblings: Bool) {
     target = classes.tables.dispatch(memory, at, classes.call(interface.class, methods[n]))
     check(classes.method(target.method).class == overrider, "an interface's override")
   }
+
+  construct_and_destroy(edit classes, last)
 }
 
 fn stacked_diamonds() {
@@ -122,11 +153,27 @@ fn stacked_diamonds() {
     }
   }
 
+  construct_and_destroy(edit classes, top)
   _ = classes.call(top, "f") catch e {
     return check(e.paths.size == 1 << 16, "a path to each copy")
   }
 
   fail WrongAnswer { what: "an ambiguous call" }
+}
+
+// Each class shares the one before, so the shared bases are constructed from the last to the first.
+fn shared_chain() {
+  var classes = Hierarchy.new()
+  var last = classes.add(Class { name: "Root", methods: ["f"] })
+  for n in 0..300 {
+    parents: List<Parent> = [Parent { class: last, is_shared: true }]
+    last = classes.add(Class { name: "C{n}", parents, methods: ["f"] })
+  }
+
+  construct_and_destroy(edit classes, last)
+  for n, step in classes.tables.steps(last) {
+    check(Int(step.class) == n and step.offset == 8 * (300 - n), "the order of a shared chain")
+  }
 }
 
 fn main() {
@@ -137,4 +184,5 @@ fn main() {
   }
 
   stacked_diamonds()
+  shared_chain()
 }

@@ -1,7 +1,7 @@
 // The buffer's bytes choose the table that each operation reads, and they may hold anything.
 
 import objectlayout { ClassId, Hierarchy, Options, PointerSize }
-import random
+import random { Rng }
 import ./notation { hierarchy, id }
 import ./samples { field_names, method_names, random_class }
 
@@ -20,6 +20,19 @@ fn Objects.of(take classes: Hierarchy, take ids: List<ClassId>) -> Objects {
   var memory = List<u8>()
   for class in ids { _ = classes.tables.append(edit memory, class) }
   Objects { classes, ids, memory }
+}
+
+fn Objects.random(edit rng: Rng) -> Objects {
+  var classes = Hierarchy.new(Options { pointer_size: 4 << rng.below(2) }), ids = List<ClassId>()
+  for n in 0..8 {
+    ids.push(classes.add(random_class(edit rng, "C{n}", ids)) catch _ { continue })
+  }
+
+  Objects.of(classes, ids)
+}
+
+fn Objects.pointers(self) -> List<Int> {
+  List.filled_by(@memory.size / 4, n => 4 * n).filter(at => @memory.le32(at) != 0)
 }
 
 // One more than the last table's number.
@@ -56,21 +69,55 @@ test "with any table's number at any address, no answer is outside the buffer" {
 test "in any hierarchy, with pointers swapped for others, no answer is outside the buffer" (
   seed: Int,
 ) {
-  var rng = random.new(seed), ids = List<ClassId>()
-  var classes = Hierarchy.new(Options { pointer_size: 4 << rng.below(2) })
-  for n in 0..8 {
-    ids.push(classes.add(random_class(edit rng, "C{n}", ids)) catch _ { continue })
-  }
-
-  var objects = Objects.of(classes, ids)
-  words = List.filled_by(objects.memory.size / 4, n => 4 * n)
-  pointers = words.filter(at => objects.memory.le32(at) != 0)
+  var rng = random.new(seed)
+  var objects = Objects.random(edit rng)
+  pointers = objects.pointers()
   for _ in 0..=pointers.size / 2 {
     number = u32(rng.below(objects.unused_number()))
     objects.memory.store_le32(pointers[rng.below(pointers.size)], number)
   }
 
   for at in pointers { objects.check_answers(at) }
+}
+
+test "with any half-built table's number at any address, no answer is outside the buffer" {
+  pointer_size = each(4, 8)
+  var objects = Objects.new(pointer_size)
+  numbers = objects.half_built_numbers()
+  whole = copy objects.memory
+  for at in 0..=whole.size - pointer_size by pointer_size {
+    for number in numbers {
+      objects.memory = whole
+      objects.memory.store_le32(at, number)
+      objects.check_answers(at)
+    }
+  }
+}
+
+test "in any hierarchy, half-built tables in the wrong places lead nowhere outside the buffer" (
+  seed: Int,
+) {
+  var rng = random.new(seed)
+  var objects = Objects.random(edit rng)
+  numbers = objects.half_built_numbers()
+  pointers = objects.pointers()
+  for _ in 0..=pointers.size / 2 {
+    objects.memory.store_le32(pointers[rng.below(pointers.size)], numbers[rng.below(numbers.size)])
+  }
+
+  for at in pointers { objects.check_answers(at) }
+}
+
+// Makes every class's steps, and returns their half-built tables' numbers and one on each side.
+fn Objects.half_built_numbers(edit self) -> List<u32> {
+  var count = 0
+  for class in @ids {
+    @classes.add_steps(class)
+    count += @classes.tables.steps(class)
+      .sum(step => if step.part == 0 { 0 } else { step.pointers.size })
+  }
+
+  List.filled_by(count + 2, n => u32(0x7fff_ffff + n))
 }
 
 // Tries every operation at an address, as every class.
@@ -80,6 +127,11 @@ fn Objects.check_answers(self, at: Int) {
     _ = tables.table_at(@memory, at, from) catch _ {
       expect not (tables.upcast(@memory, at, @classes.upcast(from, from)) succeeds)
       continue
+    }
+
+    object = some(tables.finished_object(@memory, at, from)) catch _ { none }
+    if object is some(found) {
+      expect 0 <= found.at <= @memory.size - @classes.layout(found.class).size
     }
 
     for to in @ids {
