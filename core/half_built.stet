@@ -108,6 +108,8 @@ internal spec fn Site.has_live(self, layouts: Layouts, class: ClassId, offset: I
 
 // This says nothing of the slots.
 internal spec fn HalfBuilt.is_made_from(self, original: Table, layouts: Layouts) -> Bool {
+  opaque
+
   @site.is_in(layouts)
     and @original == original.number
     and original.object == @site.class(layouts)

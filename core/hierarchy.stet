@@ -63,9 +63,15 @@ pub fn Hierarchy.add(edit self, class: Class) -> ClassId fails Refusal {
 }
 
 // Makes a class's construction steps, unless that's been done, and keeps them in `tables`.
-pub fn Hierarchy.add_steps(edit self, class: ClassId) { @tables.add_steps(class) }
+pub fn Hierarchy.add_steps(edit self, class: ClassId) {
+  claim @tables.has_steps(class) and @extends(old self) and @tables.adds_steps_to(old @tables)
+  claim if (old @tables).has_steps(class) { identical(self, old self) }
 
-// Whether this has the options, layouts and tables of an earlier Hierarchy, and perhaps more.
+  @tables.add_steps(class)
+}
+
+// Whether this has the options, layouts, tables and steps of an earlier Hierarchy, and perhaps
+// more.
 pub spec fn Hierarchy.extends(self, earlier: Hierarchy) -> Bool { @tables.extends(earlier.tables) }
 
 pub spec fn Hierarchy.has(self, class: ClassId) -> Bool { @tables.layouts.has(class) }

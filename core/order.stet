@@ -71,6 +71,8 @@ fn rank_bodies(layouts: Layouts, class: ClassId, edit ranks: Map<ClassId, Size>)
 
 // Every part is there once, after all that it inherits from.
 internal spec fn is_construction_order(order: [u32], layouts: Layouts, class: ClassId) -> Bool {
+  opaque
+
   layouts.classes.get(Int(class)) is some(object)
     and order.size == object.parts.size
     and every at in order { at < object.parts.size }
@@ -132,5 +134,18 @@ proof fn a_base_has_an_earlier_turn(
   layouts.part_has_its_body(parts[at].class, base)
   if own.parts[base].shared_base is some(shared) {
     site.is_outside_its_shared_bases(layouts, shared)
+  }
+}
+
+internal proof fn stays_in_order(order: [u32], layouts: Layouts, grown: Layouts, class: ClassId) {
+  require grown.extends(layouts) and is_construction_order(order, layouts, class)
+  claim is_construction_order(order, grown, class)
+
+  prove every n in 0..order.size { follows_its_bases(order, n, grown, class) } by {
+    prove follows_its_bases(order, n, layouts, class)
+    prove every base: Int {
+      position_of_base(grown, class, order[n], base)
+        == position_of_base(layouts, class, order[n], base)
+    }
   }
 }

@@ -180,12 +180,18 @@ pub proof fn an_access_leads_to_its_field(
       and tables.table_at(memory, at, class) returns table
       and tables.upcast(memory, at, access.upcast) returns owner
       and tables.field(memory, at, access) returns address {
-    start = at - table.offset
-    any n, part in tables.layouts.classes[table.object].parts {
+    // If the object is half-built, the field is a live part's, in the object that's being built.
+    half_built = tables.half_built_named(memory, at, class)
+    whole = half_built?.site.whole else table.object
+    start = at - (if half_built is some(found) { Int(found.offset) } else { table.offset })
+    any n, part in tables.layouts.classes[whole].parts {
       start + part.offset == owner
-        and field_span(classes, table.object, n, name) is some(field)
+        and field_span(classes, whole, n, name) is some(field)
         and start + field.start == address
         and field.size == access.size
+        and if half_built is some(found) {
+          found.site.has_live(tables.layouts, part.class, part.offset)
+        }
     }
   }
 }

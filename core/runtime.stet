@@ -4,7 +4,7 @@
 // Nothing here knows an object's class except from its bytes. Those may hold anything, so each
 // table pointer is checked as it's read.
 
-part moves, steps, proofs/runtime
+part moves, steps, proofs/runtime, proofs/steps
 
 import hint
 import ./alignment { is_aligned }
@@ -13,9 +13,9 @@ import ./half_built { HalfBuilt, Site }
 import ./layout { ClassId, Entry, Layout, Layouts, Part }
 import ./lookup { FieldAccess, Upcast }
 import ./method { Call, MethodId }
-import ./order
+import ./order { is_construction_order }
 import ./refusal { Refusal }
-import ./table { Table, are_in_order, are_tables_of, first_half_built }
+import ./table { Table, are_in_order, are_tables_of, first_half_built, has_table }
 
 // All that's needed at run time: each class's layout, as its type information, and its tables.
 pub type Tables {
@@ -34,6 +34,10 @@ pub type Tables {
     are_tables_of(@all[@starts[n]..@starts[n + 1]], object, @layouts)
   }
   claim every n, table in @all { table.number == n + 1 and table.is_sound(@layouts) }
+  claim are_half_built(@half_built, @all, @layouts)
+  claim every class, steps in @steps_by_class {
+    are_steps_of(steps, class, @layouts, @all, @starts, @half_built)
+  }
 
 // The method that a call runs, and the address to pass it, which is a part of that method's class.
 pub data Target { method: MethodId, at: Int }
@@ -69,17 +73,25 @@ internal fn Tables.add_class(edit self, take layout: Layout, take tables: List<T
   claim identical(@layouts, grown) and @extends(old self)
 
   proof @all_stay_sound(layout)
+  proof @steps_stay_sound(
+    grown,
+    @all + tables,
+    @starts + [u32(@all.size + tables.size)],
+    @half_built,
+  )
   @layouts.push(layout)
   @all.append(tables)
   @starts.push(u32(@all.size))
 }
 
-// Whether these have every layout and table that `earlier` has, unchanged.
+// Whether these have every layout, table and step that `earlier` has, unchanged.
 internal spec fn Tables.extends(self, earlier: Tables) -> Bool {
   @layouts.extends(earlier.layouts)
     and earlier.all.size <= @all.size
     and @all[..earlier.all.size] == earlier.all
     and @starts[..earlier.starts.size] == earlier.starts
+    and begins_with(@half_built, earlier.half_built)
+    and every class, steps in earlier.steps_by_class { @steps_by_class.get(class) == steps }
 }
 
 // Returns the tables that a class's objects point to, by offset.
@@ -186,12 +198,14 @@ fn Tables.write_pointers(self, edit memory: [u8], at: Int, class: ClassId) {
   }
 }
 
-// The table whose number is at an aligned address, if it lists the class and its object is in the
-// buffer.
+// The finished object's table whose number is at an aligned address, if it lists the class and its
+// object is in the buffer.
 internal spec fn Tables.table_named(self, memory: [u8], at: Int, class: ClassId) -> Table? {
   opaque
 
-  claim if result is some(table) { table.classes.has(class) and table.is_sound(@layouts) }
+  claim if result is some(table) {
+    table.classes.has(class) and table.is_sound(@layouts) and not table.is_half_built()
+  }
 
   size = @layouts.options.pointer_size
   if not is_aligned(at, size) or at > memory.size - size { return none }
@@ -199,6 +213,38 @@ internal spec fn Tables.table_named(self, memory: [u8], at: Int, class: ClassId)
   table = try @all.get(number - 1)
   is_listed = table.classes.get((try @layouts.classes.get(Int(class))).depth) == class
   if is_listed and 0 <= at - table.offset <= memory.size - table.object_size { table } else { none }
+}
+
+// The same, for a half-built table and the object that's being built.
+internal spec fn Tables.half_built_named(
+  self,
+  memory: [u8],
+  at: Int,
+  class: ClassId,
+) -> HalfBuilt? {
+  opaque
+
+  claim if result is some(found) {
+    found.table.is_half_built()
+      and @half_built.get(found.table.number - first_half_built) == found
+      and @original_of(found) is some(original)
+      and found.is_made_from(original, @layouts)
+      and original.classes.has(class)
+      and original.is_sound(@layouts)
+      and 0 <= at - found.offset <= memory.size - found.whole_size
+      and @table_named(memory, at, class) is none
+  }
+
+  size = @layouts.options.pointer_size
+  if not is_aligned(at, size) or at > memory.size - size { return none }
+  number = if size == 8 { Int(memory.load_le64(at)) } else { Int(memory.load_le32(at)) }
+  found = try @half_built.get(number - first_half_built)
+  is_listed = found.table.classes.get((try @layouts.classes.get(Int(class))).depth) == class
+  if is_listed and 0 <= at - found.offset <= memory.size - found.whole_size { found } else { none }
+}
+
+internal spec fn Tables.original_of(self, found: HalfBuilt) -> Table? {
+  @all.get(found.original - 1)
 }
 
 // Returns the table of the part at an address, which has to be of the given class. The table says
@@ -213,10 +259,13 @@ pub inline fn Tables.table_at(self, memory: [u8], at: Int, class: ClassId) -> re
 
   // Every table pointer is aligned, so what's read is never pieced together from parts of one.
   claim if succeeds { is_aligned(at, @layouts.options.pointer_size) }
-  claim if succeeds { result.is_sound(@layouts) }
+  claim if succeeds and not result.is_half_built() { result.is_sound(@layouts) }
   claim match @table_named(memory, at, class) {
     some(named) => succeeds and result == named
-    none => fails
+    none => match @half_built_named(memory, at, class) {
+      some(found) => succeeds and result == found.table
+      none => fails
+    }
   }
 
   pointer = if @layouts.options.pointer_size == 8 {
@@ -242,6 +291,8 @@ pub inline fn Tables.table_at(self, memory: [u8], at: Int, class: ClassId) -> re
 
   // The live parts can be anywhere in the object that's being built, so all of that has to fit.
   if not 0 <= at - found.offset <= memory.size - found.whole_size { fail :out_of_bounds(at) }
+  prove found.is_made_from(@all[found.original - 1], @layouts)
+  proof @layouts.part_has_its_body(found.site.whole, found.site.part)
   found.table
 }
 
@@ -251,8 +302,19 @@ pub fn Tables.upcast(self, memory: [u8], at: Int, upcast: Upcast) -> Int fails B
     succeeds and @layouts.classes[table.object].has_copy(upcast.to, result - at + table.offset)
   }
 
+  claim if upcast.is_for(@layouts) and @half_built_named(memory, at, upcast.from) is some(found) {
+    succeeds and found.site.has_live(@layouts, upcast.to, result - at + found.offset)
+  }
+
   table = @table_at(memory, at, upcast.from)
-  proof if upcast.is_for(@layouts) { @an_upcast_finds_its_base(table, upcast) }
+  proof if upcast.is_for(@layouts) {
+    if @half_built_named(memory, at, upcast.from) is some(found) {
+      @an_upcast_is_relocated(found, @all[found.original - 1], upcast)
+    } else {
+      @an_upcast_finds_its_base(table, upcast)
+    }
+  }
+
   at + distance(table, upcast)
 }
 
@@ -313,22 +375,50 @@ pub fn Tables.cast(self, memory: [u8], at: Int, from: ClassId, to: ClassId) -> I
     succeeds and result is some(found) and exact_distance(table, upcast) == found - at
   }
 
+  claim if @half_built_named(memory, at, from) is some(found)
+      and lookup.upcast(@layouts, from, to) returns upcast {
+    succeeds and result is some(there) and exact_distance(found.table, upcast) == there - at
+  }
+
+  // A half-built object has only its live parts.
+  claim if @half_built_named(memory, at, from) is some(found)
+      and @original_of(found) is some(original) {
+    if succeeds {
+      match result {
+        none => @layouts.classes[original.object].parts_of(to).is_empty()
+        some(there) => found.site.has_live(@layouts, to, there - at + found.offset)
+      }
+    }
+  }
+
   table = @table_at(memory, at, from)
+  proof if lookup.upcast(@layouts, from, to) returns upcast
+      and @half_built_named(memory, at, from) is some(found) {
+    @an_upcast_is_relocated(found, @all[found.original - 1], upcast)
+  }
+
   if table.is_half_built() { return @cast_among_live_parts(table, at, from, to) }
   at - table.offset + try @offset_of_cast(table, from, to)
 }
 
 // The answer is the one that a whole object of the step's class gives, at its real address.
 fn Tables.cast_among_live_parts(self, table: Table, at: Int, from: ClassId, to: ClassId) -> Int? {
+  proved require @half_built.get(table.number - first_half_built) is some(found)
+    and found.table == table
+  proved require table.classes.has(from)
+
   hint.no_inline()  // A second copy of the search in `cast` would slow it for finished objects.
 
   found = @half_built[table.number - first_half_built]
   offset = try @offset_of_cast(@all[found.original - 1], from, to)
+  proof found.site.has_its_copy(@layouts, to, offset)
   at - found.offset + found.site.relocate(@layouts, offset)
 }
 
 // Where a cast leads, from the start of a finished object.
 inline fn Tables.offset_of_cast(self, table: Table, from: ClassId, to: ClassId) -> Int? {
+  proved require table.is_sound(@layouts) and table.classes.has(from)
+
   prove table.suits(from, @layouts.classes[table.object], @layouts)
   proof if lookup.upcast(@layouts, from, to) returns upcast {
     @an_upcast_finds_its_base(table, upcast)

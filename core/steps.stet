@@ -31,22 +31,52 @@ pub fn Tables.numbered(self, number: u32) -> read Table {
   }
 }
 
+pub spec fn Tables.has_steps(self, class: ClassId) -> Bool { @steps_by_class.has(class) }
+
+// Whether these are `earlier`, with nothing changed and nothing added but steps and their tables.
+internal spec fn Tables.adds_steps_to(self, earlier: Tables) -> Bool {
+  @extends(earlier)
+    and identical(@layouts, earlier.layouts)
+    and identical(@all, earlier.all)
+    and identical(@starts, earlier.starts)
+}
+
 internal fn Tables.add_steps(edit self, class: ClassId) {
+  claim @has_steps(class) and @adds_steps_to(old self)
+  claim if (old self).has_steps(class) { identical(self, old self) }
+
   if @steps_by_class.has(class) { return }
 
   var steps = List<Step>()
-  for part in order.construction_order(@layouts, class) {
+  parts = order.construction_order(@layouts, class)
+  for done, part in parts {
+    invariant @adds_steps_to(old self) and identical(@steps_by_class, old @steps_by_class)
+    invariant steps.size == done and every n, step in steps { step.part == parts[n] }
+    invariant every step in steps { step.is_sound(class, @layouts, @all, @starts, @half_built) }
+
+    spec (before, earlier) = (self, steps)
     steps.push(@add_step(Site { whole: class, part }))
+    prove every step in earlier { step.is_sound(class, @layouts, @all, @starts, @half_built) } by {
+      step.stays_sound(class, before, @layouts, @all, @starts, @half_built)
+    }
   }
 
+  prove steps.map(step => step.part) == parts
   @steps_by_class[class] = steps
 }
 
 // Each step has tables to itself, so a pointer says which step its object is at.
 fn Tables.add_step(edit self, site: Site) -> Step {
+  proved require site.is_in(@layouts)
+  claim @adds_steps_to(old self) and identical(@steps_by_class, old @steps_by_class)
+  claim result.part == site.part
+    and result.is_sound(site.whole, @layouts, @all, @starts, @half_built)
+
   Part { class, offset, .. } = @layouts.classes[site.whole].parts[site.part]
   originals = @of(class)
+  proof @tables_are_of(class)
   if site.part == 0 {
+    prove every table in originals { site.real_offset(@layouts, table.offset) == table.offset }
     finished = originals.map(table => Pointer { offset: table.offset, table: table.number })
     return Step { part: 0, class, offset, pointers: finished }
   }
@@ -55,6 +85,7 @@ fn Tables.add_step(edit self, site: Site) -> Step {
   made =
     List.filled_by(originals.size, n => HalfBuilt.new(@layouts, site, originals[n], first + u32(n)))
   pointers = made.map(new => Pointer { offset: offset + new.table.offset, table: new.table.number })
+  proof @steps_stay_sound(@layouts, @all, @starts, @half_built + made)
   @half_built.append(made)
   Step { part: site.part, class, offset, pointers }
 }

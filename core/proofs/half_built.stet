@@ -108,3 +108,26 @@ internal proof fn Site.stays_the_same(self, layouts: Layouts, grown: Layouts) {
     unfold @real_offset(layouts, offset)
   }
 }
+
+internal proof fn HalfBuilt.stays_made_from(
+  self,
+  original: Table,
+  layouts: Layouts,
+  grown: Layouts,
+) {
+  require grown.extends(layouts) and @is_made_from(original, layouts)
+  claim @is_made_from(original, grown)
+
+  @site.stays_the_same(layouts, grown)
+}
+
+// Whatever a whole object of the site's class has is live, at its real offset.
+internal proof fn Site.has_its_copy(self, layouts: Layouts, class: ClassId, offset: Int) {
+  require @is_in(layouts) and layouts.classes[@class(layouts)].has_copy(class, offset)
+  claim @has_live(layouts, class, @real_offset(layouts, offset))
+
+  parts = layouts.classes[@class(layouts)].parts
+  if parts.find_where(part => part.class == class and part.offset == offset) is some(base) {
+    @has_its_base(layouts, base)
+  }
+}

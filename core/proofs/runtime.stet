@@ -35,7 +35,7 @@ proof fn Tables.pointers_fit(self, class: ClassId) {
   spec pointer_size = @layouts.options.pointer_size
 
   claim are_in_order(@of(class), pointer_size)
-  claim every table in @of(class) { table.offset + pointer_size <= object.size }
+  claim every table in @of(class) { 0 <= table.offset <= object.size - pointer_size }
 
   prove every at, part in object.parts { part.offset + pointer_size <= object.size } by {
     @layouts.part_has_its_body(class, at)

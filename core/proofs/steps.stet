@@ -1,0 +1,161 @@
+// What's true of every step and half-built table, and why it stays true.
+
+part of runtime
+
+spec fn are_half_built(half_built: [HalfBuilt], all: [Table], layouts: Layouts) -> Bool {
+  opaque
+
+  every n, found in half_built {
+    found.table.number == first_half_built + n
+      and all.get(found.original - 1) is some(original)
+      and found.is_made_from(original, layouts)
+  }
+}
+
+spec fn are_steps_of(
+  steps: [Step],
+  whole: ClassId,
+  layouts: Layouts,
+  all: [Table],
+  starts: [u32],
+  half_built: [HalfBuilt],
+) -> Bool {
+  opaque
+
+  is_construction_order(steps.map(step => step.part), layouts, whole)
+    and every step in steps { step.is_sound(whole, layouts, all, starts, half_built) }
+}
+
+// A step has a pointer for each table of its class, at that table's real offset. At the last step
+// it holds that table, and at any other, one that was made from it for this step.
+spec fn Step.is_sound(
+  self,
+  whole: ClassId,
+  layouts: Layouts,
+  all: [Table],
+  starts: [u32],
+  half_built: [HalfBuilt],
+) -> Bool {
+  opaque
+
+  site = Site { whole, part: @part }
+  site.is_in(layouts)
+    and @class == site.class(layouts)
+    and @offset == layouts.classes[whole].parts[@part].offset
+    and starts.get(Int(@class)) is some(first)
+    and starts.get(Int(@class) + 1) is some(end)
+    and @pointers.size == end - first
+    and every n, pointer in @pointers {
+      all.get(first + n) is some(original)
+        and pointer.offset == site.real_offset(layouts, original.offset)
+        and pointer.table == @pointers[0].table + n
+        and if @part == 0 {
+          pointer.table == original.number
+        } else {
+          half_built.get(pointer.table - first_half_built) is some(found)
+            and found.site == site
+            and found.original == original.number
+        }
+    }
+}
+
+proof fn Step.stays_sound(
+  self,
+  whole: ClassId,
+  tables: Tables,
+  layouts: Layouts,
+  all: [Table],
+  starts: [u32],
+  half_built: [HalfBuilt],
+) {
+  require @is_sound(whole, tables.layouts, tables.all, tables.starts, tables.half_built)
+  require layouts.extends(tables.layouts) and begins_with(all, tables.all)
+  require begins_with(starts, tables.starts) and begins_with(half_built, tables.half_built)
+  claim @is_sound(whole, layouts, all, starts, half_built)
+
+  unfold @is_sound(whole, tables.layouts, tables.all, tables.starts, tables.half_built)
+  Site { whole, part: @part }.stays_the_same(tables.layouts, layouts)
+  unfold @is_sound(whole, layouts, all, starts, half_built)
+}
+
+spec fn begins_with<T: Exact>(items: [T], earlier: [T]) -> Bool {
+  earlier.size <= items.size and every n, item in earlier { identical(items[n], item) }
+}
+
+// Adding layouts and tables of either kind spoils no step or half-built table.
+proof fn Tables.steps_stay_sound(
+  self,
+  layouts: Layouts,
+  all: [Table],
+  starts: [u32],
+  half_built: [HalfBuilt],
+) {
+  require layouts.extends(@layouts) and begins_with(all, @all)
+  require begins_with(starts, @starts) and begins_with(half_built, @half_built)
+
+  claim are_half_built(@half_built, all, layouts)
+  claim every class, steps in @steps_by_class {
+    are_steps_of(steps, class, layouts, all, starts, half_built)
+  } by {
+    order.stays_in_order(steps.map(step => step.part), @layouts, layouts, class)
+    prove every step in steps { step.is_sound(class, layouts, all, starts, half_built) } by {
+      step.stays_sound(class, self, layouts, all, starts, half_built)
+    }
+  }
+
+  prove every found in @half_built { found.is_made_from(@all[found.original - 1], layouts) } by {
+    found.stays_made_from(@all[found.original - 1], @layouts, layouts)
+  }
+}
+
+// An upcast by a half-built table leads where its original does, at the real address.
+internal proof fn Tables.an_upcast_is_relocated(
+  self,
+  found: HalfBuilt,
+  original: Table,
+  upcast: Upcast,
+) {
+  require found.is_made_from(original, @layouts) and original.is_sound(@layouts)
+  require original.classes.has(upcast.from) and upcast.is_for(@layouts)
+
+  claim exact_distance(original, upcast) is some(whole_distance)
+    and exact_distance(found.table, upcast) is some(distance)
+    and found.offset + distance
+      == found.site.real_offset(@layouts, original.offset + whole_distance)
+    and found.site.has_live(@layouts, upcast.to, found.offset + distance)
+
+  object = @layouts.classes[original.object]
+  owner = @layouts.classes[upcast.from]
+  prove original.suits(upcast.from, object, @layouts)
+  if object.parts.find_where(part => part.class == upcast.from and part.offset == original.offset)
+        is some(at)
+      and range_list(0, owner.parts.size).find_where(n => upcast.leads_to(owner, n)) is some(base) {
+    @steps_work_anywhere(original, upcast, at, base)
+    there = position_of_base(@layouts, original.object, at, base) else 0
+    found.site.has_its_base(@layouts, there)
+    Site { whole: original.object, part: u32(at) }.has_its_base(@layouts, base)
+    if owner.parts[base].shared_base is some(shared) {
+      found.site.has_its_base(@layouts, object.shared_bases[shared].part)
+    } else {
+      found.site.has_its_base(@layouts, at)
+    }
+  }
+}
+
+proof fn Tables.tables_are_of(self, class: ClassId) {
+  require @layouts.has(class)
+
+  claim @of(class).size > 0
+  claim every n, table in @of(class) {
+    table.object == class
+      and table.number == @starts[Int(class)] + n + 1
+      and table.is_sound(@layouts)
+      and @layouts.classes[class].parts.any(part => part.offset == table.offset)
+  }
+
+  unfold are_tables_of(@of(class), @layouts.classes[class], @layouts)
+  prove has_table(@of(class), @layouts.classes[class].parts[0], @layouts)
+  prove every table in @of(class) {
+    table.classes.size > 0 and table.suits(table.classes[0], @layouts.classes[class], @layouts)
+  }
+}
