@@ -8,16 +8,44 @@ pub data Object { class: ClassId, at: Int }
 
 // Zeroes an object's bytes, and puts it at step 0.
 pub fn Tables.begin(self, edit memory: [u8], at: Int, class: ClassId) fails BadAddress {
+  spec size = @layouts.classes[class].size
+
+  claim succeeds == (0 <= at <= memory.size - size and at % @layouts.classes[class].align == 0)
+  claim if fails { memory == old memory } else { @is_at(memory, at, class, 0) }
+  claim every other in 0..memory.size {
+    if succeeds and at <= other < at + size {
+      memory[other] == 0 or covers(@steps_by_class[class][0].pointers, other - at)
+    } else {
+      memory[other] == (old memory)[other]
+    }
+  }
+
   first = @steps(class)[0]
+  proof @a_step_is_sound(class, 0)
+  proof @pointers_are_apart(class)
   @make_room(edit memory, at, class)
-  @replace_pointers(edit memory, at, [], first.pointers)
+  proof @layouts.address_is_aligned(class, 0, at)
+  replace_pointers(edit memory, at, [], first.pointers)
 }
 
 // Moves an object from a step to the next. At its last step it's finished, and can go no further.
 pub fn Tables.move_forward(self, edit memory: [u8], at: Int, class: ClassId, step: Int)
     fails BadAddress {
+  claim if fails { memory == old memory }
+  claim @differ_only_in_pointers(memory, old memory, at, class)
+  claim if succeeds {
+    0 <= step < @steps_by_class[class].size - 1
+      and @has_all(old memory, at, class, @steps_by_class[class][step].pointers)
+  }
+
+  claim if @is_at(old memory, at, class, step) and step < @steps_by_class[class].size - 1 {
+    succeeds and @is_at(memory, at, class, step + 1)
+  }
+
   steps = @steps(class)
   if not 0 <= step < steps.size - 1 { fail :wrong_step(at) }
+  proof @a_step_is_sound(class, step)
+  proof @a_step_is_sound(class, step + 1)
   @move(edit memory, at, class, steps[step].pointers, steps[step + 1].pointers)
 }
 
@@ -25,8 +53,26 @@ pub fn Tables.move_forward(self, edit memory: [u8], at: Int, class: ClassId, ste
 // table pointers zero.
 pub fn Tables.move_back(self, edit memory: [u8], at: Int, class: ClassId, step: Int)
     fails BadAddress {
+  claim if fails { memory == old memory }
+  claim @differ_only_in_pointers(memory, old memory, at, class)
+  claim if succeeds {
+    0 <= step < @steps_by_class[class].size
+      and @has_all(old memory, at, class, @steps_by_class[class][step].pointers)
+  }
+
+  claim if @is_at(old memory, at, class, step) {
+    succeeds
+      and if step == 0 {
+        @has_only(memory, at, class, [])
+      } else {
+        @is_at(memory, at, class, step - 1)
+      }
+  }
+
   steps = @steps(class)
   if not 0 <= step < steps.size { fail :wrong_step(at) }
+  proof @a_step_is_sound(class, step)
+  proof if step > 0 { @a_step_is_sound(class, step - 1) }
   earlier = if step == 0 { [] } else { steps[step - 1].pointers[..] }
   @move(edit memory, at, class, steps[step].pointers, earlier)
 }
@@ -35,6 +81,20 @@ pub fn Tables.move_back(self, edit memory: [u8], at: Int, class: ClassId, step: 
 // back from its last step.
 pub fn Tables.finished_object(self, memory: [u8], at: Int, class: ClassId) -> Object
     fails BadAddress {
+  claim if succeeds {
+    @table_named(memory, at, class) is some(table)
+      and result.class == table.object
+      and result.at == at - table.offset
+      and every its in @of(result.class) {
+        points_to(memory, result.at + its.offset, its.number, @layouts.options.pointer_size)
+      }
+  }
+
+  claim if @table_named(memory, at, class) is some(table)
+      and @holds(memory, at - table.offset, table.object) {
+    succeeds
+  }
+
   found = @table_at(memory, at, class)
   if found.is_half_built() { fail :wrong_step(at) }
 
@@ -51,6 +111,14 @@ pub fn Tables.finished_object(self, memory: [u8], at: Int, class: ClassId) -> Ob
 // don't each cost all of its parts.
 fn Tables.move(self, edit memory: [u8], at: Int, class: ClassId, from: [Pointer], to: [Pointer])
     fails BadAddress {
+  proved require @layouts.has(class) and from.size > 0
+  proved require are_pointers_of(from, @layouts.classes[class])
+    and are_pointers_of(to, @layouts.classes[class])
+  claim if fails { memory == old memory } else { @has_all(old memory, at, class, from) }
+  claim @differ_only_in_pointers(memory, old memory, at, class)
+  claim if @has_only(old memory, at, class, from) { succeeds and @has_only(memory, at, class, to) }
+
+  proof @pointers_are_apart(class)
   if not 0 <= at <= memory.size - @layouts.classes[class].size { fail :out_of_bounds(at) }
   if at & (@layouts.options.pointer_size - 1) != 0 { fail :misaligned(at) }
 
@@ -65,7 +133,7 @@ fn Tables.move(self, edit memory: [u8], at: Int, class: ClassId, from: [Pointer]
     }
   }
 
-  @replace_pointers(edit memory, at, from, to)
+  replace_pointers(edit memory, at, from, to)
 }
 
 // A step's tables have consecutive numbers, so there's no need to search.
@@ -75,6 +143,10 @@ fn has_pointer(pointers: [Pointer], pointer: Pointer) -> Bool {
 
 // Returns none if the pointer's value is too large to be a table's number.
 fn Tables.load_pointer(self, memory: [u8], at: Int) -> u32? {
+  claim every number: u32 {
+    (result == number) == points_to(memory, at, number, @layouts.options.pointer_size)
+  }
+
   if @layouts.options.pointer_size == 8 {
     u32.of(memory.load_le64(at))
   } else {
@@ -83,7 +155,32 @@ fn Tables.load_pointer(self, memory: [u8], at: Int) -> u32? {
 }
 
 // The high half of each 8-byte pointer has to be zero already.
-fn Tables.replace_pointers(self, edit memory: [u8], at: Int, from: [Pointer], to: [Pointer]) {
-  for pointer in from { memory.store_le32(at + pointer.offset, 0) }
-  for pointer in to { memory.store_le32(at + pointer.offset, pointer.table) }
+fn replace_pointers(edit memory: [u8], at: Int, from: [Pointer], to: [Pointer]) {
+  proved require every n in 0..to.size {
+    every earlier in 0..n { are_apart(to[earlier].offset, 4, to[n].offset, 4) }
+  }
+
+  claim every pointer in to { points_to(memory, at + pointer.offset, pointer.table, 4) }
+  claim every other in 0..memory.size {
+    covers(to, other - at)
+      or memory[other] == if covers(from, other - at) { 0 } else { (old memory)[other] }
+  }
+
+  for done, pointer in from {
+    invariant every other in 0..memory.size {
+      memory[other] == if covers(from[..done], other - at) { 0 } else { (old memory)[other] }
+    }
+
+    memory.store_le32(at + pointer.offset, 0)
+  }
+
+  spec cleared = memory
+  for done, pointer in to {
+    invariant every n in 0..done { points_to(memory, at + to[n].offset, to[n].table, 4) }
+    invariant every other in 0..memory.size {
+      covers(to[..done], other - at) or memory[other] == cleared[other]
+    }
+
+    memory.store_le32(at + pointer.offset, pointer.table)
+  }
 }

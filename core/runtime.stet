@@ -4,13 +4,13 @@
 // Nothing here knows an object's class except from its bytes. Those may hold anything, so each
 // table pointer is checked as it's read.
 
-part moves, steps, proofs/runtime, proofs/steps
+part moves, steps, proofs/moves, proofs/runtime, proofs/steps
 
 import hint
 import ./alignment { is_aligned }
 import ./declaration { Options, PointerSize }
 import ./half_built { HalfBuilt, Site }
-import ./layout { ClassId, Entry, Layout, Layouts, Part }
+import ./layout { ClassId, Entry, Layout, Layouts, Part, are_apart }
 import ./lookup { FieldAccess, Upcast }
 import ./method { Call, MethodId }
 import ./order { is_construction_order }
@@ -105,17 +105,17 @@ pub spec fn Tables.holds(self, memory: [u8], start: Int, class: ClassId) -> Bool
     and 0 <= start <= memory.size - @layouts.classes[class].size
     and is_aligned(start, @layouts.classes[class].align)
     and every table in @of(class) {
-      points_to(memory, start + table.offset, table, @layouts.options.pointer_size)
+      points_to(memory, start + table.offset, table.number, @layouts.options.pointer_size)
     }
 }
 
-spec fn points_to(memory: [u8], at: Int, table: Table, pointer_size: PointerSize) -> Bool {
+spec fn points_to(memory: [u8], at: Int, number: u32, pointer_size: PointerSize) -> Bool {
   0 <= at <= memory.size - pointer_size
-    and every n in 0..pointer_size { memory[at + n] == pointer_byte(table, n) }
+    and every n in 0..pointer_size { memory[at + n] == pointer_byte(number, n) }
 }
 
-spec fn pointer_byte(table: Table, n: Int) -> u8 {
-  if 0 <= n < 4 { table.number.le_bytes()[n] } else { 0 }
+spec fn pointer_byte(number: u32, n: Int) -> u8 {
+  if 0 <= n < 4 { number.le_bytes()[n] } else { 0 }
 }
 
 // Whether all of an object's bytes are zero, apart from its table pointers.
@@ -185,7 +185,7 @@ fn Tables.write_pointers(self, edit memory: [u8], at: Int, class: ClassId) {
   proof @pointers_fit(class)
   for done, table in tables {
     invariant every n in 0..done {
-      points_to(memory, at + tables[n].offset, tables[n], @layouts.options.pointer_size)
+      points_to(memory, at + tables[n].offset, tables[n].number, @layouts.options.pointer_size)
     }
 
     invariant every other in 0..memory.size {

@@ -37,11 +37,7 @@ proof fn Tables.pointers_fit(self, class: ClassId) {
   claim are_in_order(@of(class), pointer_size)
   claim every table in @of(class) { 0 <= table.offset <= object.size - pointer_size }
 
-  prove every at, part in object.parts { part.offset + pointer_size <= object.size } by {
-    @layouts.part_has_its_body(class, at)
-    @layouts.pointer_follows(class, at, at)
-  }
-
+  @pointers_are_apart(class)
   prove every table in @of(class) {
     table.classes.size > 0 and table.suits(table.classes[0], object, @layouts)
   }
@@ -135,17 +131,13 @@ internal proof fn Tables.a_part_has_its_table(
   if @of(class).find_where(table => table.serves(part, @layouts)) is some(n) {
     table = @of(class)[n]
     prove @all[table.number - 1] == table and table.object_size == object.size
-    a_pointer_reads_back(memory, start + part.offset, table, @layouts.options.pointer_size)
+    a_pointer_reads_back(memory, start + part.offset, table.number, @layouts.options.pointer_size)
   }
 }
 
-proof fn a_pointer_reads_back(memory: [u8], at: Int, table: Table, pointer_size: PointerSize) {
-  require points_to(memory, at, table, pointer_size)
-  claim if pointer_size == 8 {
-    memory.le64(at) == u64(table.number)
-  } else {
-    memory.le32(at) == table.number
-  }
+proof fn a_pointer_reads_back(memory: [u8], at: Int, number: u32, pointer_size: PointerSize) {
+  require points_to(memory, at, number, pointer_size)
+  claim if pointer_size == 8 { memory.le64(at) == u64(number) } else { memory.le32(at) == number }
 }
 
 // The cast to the part at `at`, from a base of it that's at `base`.
