@@ -1,10 +1,13 @@
 // The rules that hold of every Hierarchy, whichever classes it has.
 
+part proved_steps
+
 import ./alignment { is_aligned }
+import ./half_built { Site }
 import ./hierarchy { Hierarchy }
 import ./layout { ClassId, lists }
 import ./refusal { Refusal }
-import ./runtime { position_of_base }
+import ./runtime { BadAddress, position_of_base }
 
 // If any part's class has a shared parent, the object has exactly one copy of that parent.
 pub proof fn a_shared_base_appears_once(classes: Hierarchy, class: ClassId, at: Int) {

@@ -111,7 +111,7 @@ spec fn has_room_for_pointers(object: Layout, pointer_size: Int) -> Bool {
   }
 }
 
-proof fn Tables.pointers_are_apart(self, class: ClassId) {
+internal proof fn Tables.pointers_are_apart(self, class: ClassId) {
   require @layouts.has(class)
 
   spec object = @layouts.classes[class]
@@ -135,4 +135,146 @@ proof fn Tables.pointers_are_apart(self, class: ClassId) {
 // Whether a byte is among the four that hold one of these pointers' numbers.
 spec fn covers(pointers: [Pointer], offset: Int) -> Bool {
   any pointer in pointers { 0 <= offset - pointer.offset < 4 }
+}
+
+// What a pointer of a half-built object names, if it's one that the step uses.
+proof fn Tables.a_pointer_names_its_table(
+  self,
+  memory: [u8],
+  start: Int,
+  whole: ClassId,
+  step: Int,
+  n: Int,
+  class: ClassId,
+) {
+  require @is_at(memory, start, whole, step)
+
+  spec current = @steps_by_class[whole][step]
+
+  require current.part != 0 and 0 <= n < current.pointers.size and @layouts.has(class)
+
+  spec pointer = current.pointers[n]
+  claim @layouts.has(current.class) and n < @of(current.class).size
+
+  spec original = @of(current.class)[n]
+  claim @table_named(memory, start + pointer.offset, class) is none
+  claim match @half_built_named(memory, start + pointer.offset, class) {
+    none => original.classes.get(@layouts.classes[class].depth) != class
+    some(found) => found.site == Site { whole, part: current.part }
+      and found.offset == pointer.offset
+      and @original_of(found) == original
+  }
+
+  @a_step_is_sound(whole, step)
+  @pointers_are_apart(whole)
+  @tables_are_of(current.class)
+  unfold current.is_sound(whole, @layouts, @all, @starts, @half_built)
+  unfold are_half_built(@half_built, @all, @layouts)
+  its = @half_built[pointer.table - first_half_built]
+  prove @original_of(its) == original and its.is_made_from(original, @layouts)
+  unfold its.is_made_from(original, @layouts)
+  if @layouts.classes[whole].parts.find_where(part => part.offset == pointer.offset) is some(at) {
+    @layouts.address_is_aligned(whole, at, 0)
+  }
+
+  prove is_aligned(start + pointer.offset, @layouts.options.pointer_size)
+  a_pointer_reads_back(memory, start + pointer.offset, pointer.table, @layouts.options.pointer_size)
+  unfold @table_named(memory, start + pointer.offset, class)
+  unfold @half_built_named(memory, start + pointer.offset, class)
+}
+
+// `a_part_has_its_table`, for the part at a position in the layout of a half-built step's class.
+internal proof fn Tables.a_live_part_has_its_table(
+  self,
+  memory: [u8],
+  start: Int,
+  whole: ClassId,
+  step: Int,
+  at: Int,
+) {
+  require @is_at(memory, start, whole, step)
+
+  spec current = @steps_by_class[whole][step]
+
+  require current.part != 0 and @layouts.has_part(current.class, at)
+
+  spec site = Site { whole, part: current.part }
+  spec part = @layouts.classes[current.class].parts[at]
+  spec offset = site.real_offset(@layouts, part.offset)
+  claim site.is_in(@layouts) and site.class(@layouts) == current.class
+  claim @half_built_named(memory, start + offset, part.class) is some(found)
+    and found.site == site
+    and found.offset == offset
+    and @original_of(found) is some(original)
+    and original.offset == part.offset
+    and @of(current.class).has(original)
+
+  @a_step_is_sound(whole, step)
+  unfold current.is_sound(whole, @layouts, @all, @starts, @half_built)
+  unfold are_tables_of(@of(current.class), @layouts.classes[current.class], @layouts)
+  if @of(current.class).find_where(table => table.serves(part, @layouts)) is some(n) {
+    prove current.pointers[n].offset == offset
+    @a_pointer_names_its_table(memory, start, whole, step, n, part.class)
+  }
+}
+
+internal proof fn Tables.zero_names_nothing(self, memory: [u8], at: Int, class: ClassId) {
+  require points_to(memory, at, 0, @layouts.options.pointer_size)
+  claim @table_named(memory, at, class) is none and @half_built_named(memory, at, class) is none
+
+  a_pointer_reads_back(memory, at, 0, @layouts.options.pointer_size)
+  unfold @table_named(memory, at, class)
+  unfold @half_built_named(memory, at, class)
+}
+
+// At a half-built step, a part's pointer names a table just if that part is live.
+internal proof fn Tables.only_live_parts_have_tables(
+  self,
+  memory: [u8],
+  start: Int,
+  whole: ClassId,
+  step: Int,
+  at: Int,
+) {
+  require @is_at(memory, start, whole, step) and @layouts.has_part(whole, at)
+
+  spec current = @steps_by_class[whole][step]
+
+  require current.part != 0
+
+  spec site = Site { whole, part: current.part }
+  spec part = @layouts.classes[whole].parts[at]
+  claim @table_named(memory, start + part.offset, part.class) is none
+  claim match @half_built_named(memory, start + part.offset, part.class) {
+    none => not site.has_live(@layouts, part.class, part.offset)
+    some(found) => site.has_live(@layouts, part.class, part.offset)
+      and found.site == site
+      and found.offset == part.offset
+      and found.table.object == current.class
+      and found.table.offset == part.offset - current.offset
+  }
+
+  @a_step_is_sound(whole, step)
+  unfold current.is_sound(whole, @layouts, @all, @starts, @half_built)
+  if current.pointers.find_where(pointer => pointer.offset == part.offset) is some(n) {
+    @a_pointer_names_its_table(memory, start, whole, step, n, part.class)
+    if @half_built_named(memory, start + part.offset, part.class) is some(found)
+        and @original_of(found) is some(original) {
+      prove original.suits(part.class, @layouts.classes[current.class], @layouts)
+      site.has_its_copy(@layouts, part.class, original.offset)
+    }
+  } else {
+    @zero_names_nothing(memory, start + part.offset, part.class)
+  }
+
+  own = @layouts.classes[current.class]
+  prove every base in 0..own.parts.size {
+    if position_of_base(@layouts, whole, current.part, base) is some(found)
+        and @layouts.classes[whole].parts.get(found) is some(live) {
+      @half_built_named(memory, start + live.offset, live.class) is not none
+    }
+  } by {
+    site.has_its_base(@layouts, base)
+    @a_live_part_has_its_table(memory, start, whole, step, base)
+  }
 }

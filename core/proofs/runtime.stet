@@ -28,7 +28,7 @@ proof fn tables_stay_right(tables: [Table], object: Layout, layouts: Layouts, gr
   claim are_tables_of(tables, object, grown)
 }
 
-proof fn Tables.pointers_fit(self, class: ClassId) {
+internal proof fn Tables.pointers_fit(self, class: ClassId) {
   require @layouts.has(class)
 
   spec object = @layouts.classes[class]
@@ -125,6 +125,7 @@ internal proof fn Tables.a_part_has_its_table(
   claim @table_named(memory, start + part.offset, part.class) is some(table)
     and table.object == class
     and table.offset == part.offset
+    and @of(class).has(table)
 
   @layouts.address_is_aligned(class, at, start)
   unfold are_tables_of(@of(class), object, @layouts)

@@ -159,3 +159,61 @@ proof fn Tables.tables_are_of(self, class: ClassId) {
     table.classes.size > 0 and table.suits(table.classes[0], @layouts.classes[class], @layouts)
   }
 }
+
+// What `steps` returns, or no steps if they haven't been made.
+pub spec fn Tables.steps_of(self, class: ClassId) -> [Step] { @steps_by_class.get(class) else [] }
+
+internal proof fn Tables.steps_are_in_order(self, class: ClassId) {
+  require @has_steps(class)
+
+  spec steps = @steps_by_class[class]
+  claim @layouts.has(class)
+
+  spec parts = @layouts.classes[class].parts
+  claim every step in steps {
+    parts.get(step.part) is some(part) and part.class == step.class and part.offset == step.offset
+  }
+
+  claim is_construction_order(steps.map(step => step.part), @layouts, class)
+
+  unfold are_steps_of(steps, class, @layouts, @all, @starts, @half_built)
+  unfold is_construction_order(steps.map(step => step.part), @layouts, class)
+}
+
+internal proof fn Tables.the_last_step_has_the_finished_tables(self, class: ClassId) {
+  require @has_steps(class)
+
+  spec steps = @steps_by_class[class]
+  claim @layouts.has(class)
+    and steps.last() is some(last)
+    and last.part == 0
+    and last.pointers.size == @of(class).size
+    and every n, table in @of(class) {
+      last.pointers[n].offset == table.offset and last.pointers[n].table == table.number
+    }
+
+  claim every part in @layouts.classes[class].parts {
+    @of(class).any(table => table.offset == part.offset)
+  }
+
+  @steps_are_in_order(class)
+  final = steps[steps.size - 1]
+  site = Site { whole: class, part: 0 }
+  prove every at in 0..@layouts.classes[class].parts.size {
+    position_of_base(@layouts, class, 0, at) == at
+  }
+
+  prove final.part == 0 by {
+    if steps.find_where(step => step.part == 0) is some(n) and final.part != 0 {
+      prove any earlier in 0..n {
+        position_of_base(@layouts, class, 0, final.part) == Int(steps[earlier].part)
+      }
+    }
+  }
+
+  @a_step_is_sound(class, steps.size - 1)
+  @tables_are_of(class)
+  unfold final.is_sound(class, @layouts, @all, @starts, @half_built)
+  prove every table in @of(class) { site.real_offset(@layouts, table.offset) == table.offset }
+  unfold are_tables_of(@of(class), @layouts.classes[class], @layouts)
+}
