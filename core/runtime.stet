@@ -410,6 +410,8 @@ fn Tables.cast_among_live_parts(self, table: Table, at: Int, from: ClassId, to: 
   hint.no_inline()  // A second copy of the search in `cast` would slow it for finished objects.
 
   found = @half_built[table.number - first_half_built]
+  prove found.is_made_from(@all[found.original - 1], @layouts)
+  proof unfold found.is_made_from(@all[found.original - 1], @layouts)
   offset = try @offset_of_cast(@all[found.original - 1], from, to)
   proof found.site.has_its_copy(@layouts, to, offset)
   at - found.offset + found.site.relocate(@layouts, offset)
@@ -418,6 +420,9 @@ fn Tables.cast_among_live_parts(self, table: Table, at: Int, from: ClassId, to: 
 // Where a cast leads, from the start of a finished object.
 inline fn Tables.offset_of_cast(self, table: Table, from: ClassId, to: ClassId) -> Int? {
   proved require table.is_sound(@layouts) and table.classes.has(from)
+  claim if succeeds and result is some(offset) {
+    @layouts.classes[table.object].has_copy(to, offset)
+  }
 
   prove table.suits(from, @layouts.classes[table.object], @layouts)
   proof if lookup.upcast(@layouts, from, to) returns upcast {
