@@ -37,7 +37,6 @@ internal fn Site.relocate(self, layouts: Layouts, offset: Int) -> Size {
   proof layouts.parts_are_in_order(@class(layouts))
   at = own.parts.partition_point(part => part.offset < offset)
   part = own.parts[at]
-  proof @has_its_base(layouts, at)
   base = part.shared_base else return whole.parts[@part].offset + offset
   offset_in_base = offset - own.parts[own.shared_bases[base].part].offset
   whole.parts[whole.shared_bases[base].part].offset + offset_in_base

@@ -166,21 +166,7 @@ fn replace_pointers(edit memory: [u8], at: Int, from: [Pointer], to: [Pointer]) 
       or memory[other] == if covers(from, other - at) { 0 } else { (old memory)[other] }
   }
 
-  for done, pointer in from {
-    invariant every other in 0..memory.size {
-      memory[other] == if covers(from[..done], other - at) { 0 } else { (old memory)[other] }
-    }
+  for pointer in from { memory.store_le32(at + pointer.offset, 0) }
 
-    memory.store_le32(at + pointer.offset, 0)
-  }
-
-  spec cleared = memory
-  for done, pointer in to {
-    invariant every n in 0..done { points_to(memory, at + to[n].offset, to[n].table, 4) }
-    invariant every other in 0..memory.size {
-      covers(to[..done], other - at) or memory[other] == cleared[other]
-    }
-
-    memory.store_le32(at + pointer.offset, pointer.table)
-  }
+  for pointer in to { memory.store_le32(at + pointer.offset, pointer.table) }
 }

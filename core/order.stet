@@ -54,7 +54,6 @@ fn rank_bodies(layouts: Layouts, class: ClassId, edit ranks: Map<ClassId, Size>)
 
   bases = layouts.classes[class].shared_bases
   for base, found in bases {
-    invariant are_ranked(ranks, layouts)
     invariant every done, _ in bases { _rest.has(done) or ranks.has(done) }
     invariant every other: ClassId {
       if (old ranks).has(other) or other >= class { ranks.get(other) == (old ranks).get(other) }
@@ -130,7 +129,6 @@ proof fn a_base_has_an_earlier_turn(
   site = Site { whole: class, part: at }
   site.has_its_base(layouts, base)
   layouts.part_is_in_its_shared_base(class, at)
-  layouts.part_is_in_its_shared_base(parts[at].class, base)
   layouts.part_has_its_body(parts[at].class, base)
   if own.parts[base].shared_base is some(shared) {
     site.is_outside_its_shared_bases(layouts, shared)
@@ -143,9 +141,5 @@ internal proof fn stays_in_order(order: [u32], layouts: Layouts, grown: Layouts,
 
   prove every n in 0..order.size { follows_its_bases(order, n, grown, class) } by {
     prove follows_its_bases(order, n, layouts, class)
-    prove every base: Int {
-      position_of_base(grown, class, order[n], base)
-        == position_of_base(layouts, class, order[n], base)
-    }
   }
 }

@@ -52,7 +52,6 @@ pub proof fn the_last_step_is_the_finished_object(
     == tables.holds(memory, start, class)
 
   tables.the_last_step_has_the_finished_tables(class)
-  tables.layouts.address_is_aligned(class, 0, start)
 }
 
 // Any part of a finished object leads to that object, and no part of an ended one does.

@@ -15,7 +15,7 @@ import ./lookup { FieldAccess, Upcast }
 import ./method { Call, MethodId }
 import ./order { is_construction_order }
 import ./refusal { Refusal }
-import ./table { Table, are_in_order, are_tables_of, first_half_built, has_table }
+import ./table { Table, are_in_order, are_tables_of, first_half_built }
 
 // All that's needed at run time: each class's layout, as its type information, and its tables.
 pub type Tables {
@@ -411,7 +411,6 @@ fn Tables.cast_among_live_parts(self, table: Table, at: Int, from: ClassId, to: 
 
   found = @half_built[table.number - first_half_built]
   prove found.is_made_from(@all[found.original - 1], @layouts)
-  proof unfold found.is_made_from(@all[found.original - 1], @layouts)
   offset = try @offset_of_cast(@all[found.original - 1], from, to)
   proof found.site.has_its_copy(@layouts, to, offset)
   at - found.offset + found.site.relocate(@layouts, offset)

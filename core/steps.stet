@@ -52,6 +52,8 @@ internal fn Tables.add_steps(edit self, class: ClassId) {
   for done, part in parts {
     invariant @adds_steps_to(old self) and identical(@steps_by_class, old @steps_by_class)
     invariant steps.size == done and every n, step in steps { step.part == parts[n] }
+
+    // A step stays sound as the tables of later ones are added.
     invariant every step in steps { step.is_sound(class, @layouts, @all, @starts, @half_built) }
 
     spec (before, earlier) = (self, steps)

@@ -12,7 +12,6 @@ proof fn a_pointer_is_in_one_body(layouts: Layouts, class: ClassId, at: Int, oth
 
   claim parts[at].shared_base == parts[other].shared_base
 
-  layouts.pointer_follows(class, min(at, other), max(at, other))
   layouts.part_follows(class, min(at, other), max(at, other))
 }
 
@@ -42,7 +41,6 @@ internal proof fn Site.has_its_base(self, layouts: Layouts, base: Int) {
     a_pointer_is_in_one_body(layouts, @class(layouts), first, base)
   }
 
-  unfold @real_offset(layouts, original.offset)
   if original.shared_base is some(shared) {
     layouts.part_is_in_its_shared_base(@class(layouts), base)
     start = whole.shared_bases[shared].part
@@ -96,17 +94,13 @@ internal proof fn Site.keeps_pointers_apart(self, layouts: Layouts, at: Int, oth
     @is_outside_its_shared_bases(layouts, body)
   }
 
-  layouts.part_is_in_its_shared_base(@class(layouts), at)
   layouts.part_is_in_its_shared_base(@class(layouts), other)
 }
 
 internal proof fn Site.stays_the_same(self, layouts: Layouts, grown: Layouts) {
   require grown.extends(layouts) and @is_in(layouts)
   claim @is_in(grown) and @class(grown) == @class(layouts)
-  claim every offset: Int { @real_offset(grown, offset) == @real_offset(layouts, offset) } by {
-    unfold @real_offset(grown, offset)
-    unfold @real_offset(layouts, offset)
-  }
+  claim every offset: Int { @real_offset(grown, offset) == @real_offset(layouts, offset) }
 }
 
 internal proof fn HalfBuilt.stays_made_from(

@@ -78,10 +78,6 @@ proof fn Tables.a_step_is_sound(self, class: ClassId, n: Int) {
   parts = @layouts.classes[step.class].parts
   @tables_are_of(step.class)
   @pointers_fit(step.class)
-  prove step.pointers.size == originals.size
-  prove every k, pointer in step.pointers {
-    pointer.offset == site.real_offset(@layouts, originals[k].offset)
-  }
 
   prove every k, pointer in step.pointers {
     @layouts.classes[class].parts.any(part => part.offset == pointer.offset)
@@ -166,21 +162,14 @@ proof fn Tables.a_pointer_names_its_table(
   }
 
   @a_step_is_sound(whole, step)
-  @pointers_are_apart(whole)
-  @tables_are_of(current.class)
-  unfold current.is_sound(whole, @layouts, @all, @starts, @half_built)
-  unfold are_half_built(@half_built, @all, @layouts)
   its = @half_built[pointer.table - first_half_built]
   prove @original_of(its) == original and its.is_made_from(original, @layouts)
-  unfold its.is_made_from(original, @layouts)
   if @layouts.classes[whole].parts.find_where(part => part.offset == pointer.offset) is some(at) {
     @layouts.address_is_aligned(whole, at, 0)
   }
 
   prove is_aligned(start + pointer.offset, @layouts.options.pointer_size)
   a_pointer_reads_back(memory, start + pointer.offset, pointer.table, @layouts.options.pointer_size)
-  unfold @table_named(memory, start + pointer.offset, class)
-  unfold @half_built_named(memory, start + pointer.offset, class)
 }
 
 // `a_part_has_its_table`, for the part at a position in the layout of a half-built step's class.
@@ -221,10 +210,6 @@ internal proof fn Tables.a_live_part_has_its_table(
 internal proof fn Tables.zero_names_nothing(self, memory: [u8], at: Int, class: ClassId) {
   require points_to(memory, at, 0, @layouts.options.pointer_size)
   claim @table_named(memory, at, class) is none and @half_built_named(memory, at, class) is none
-
-  a_pointer_reads_back(memory, at, 0, @layouts.options.pointer_size)
-  unfold @table_named(memory, at, class)
-  unfold @half_built_named(memory, at, class)
 }
 
 // At a half-built step, a part's pointer names a table just if that part is live.
@@ -255,12 +240,10 @@ internal proof fn Tables.only_live_parts_have_tables(
   }
 
   @a_step_is_sound(whole, step)
-  unfold current.is_sound(whole, @layouts, @all, @starts, @half_built)
   if current.pointers.find_where(pointer => pointer.offset == part.offset) is some(n) {
     @a_pointer_names_its_table(memory, start, whole, step, n, part.class)
     if @half_built_named(memory, start + part.offset, part.class) is some(found)
         and @original_of(found) is some(original) {
-      prove original.suits(part.class, @layouts.classes[current.class], @layouts)
       site.has_its_copy(@layouts, part.class, original.offset)
     }
   } else {

@@ -74,8 +74,6 @@ proof fn Step.stays_sound(
   claim @is_sound(whole, layouts, all, starts, half_built)
 
   unfold @is_sound(whole, tables.layouts, tables.all, tables.starts, tables.half_built)
-  Site { whole, part: @part }.stays_the_same(tables.layouts, layouts)
-  unfold @is_sound(whole, layouts, all, starts, half_built)
 }
 
 spec fn begins_with<T: Exact>(items: [T], earlier: [T]) -> Bool {
@@ -154,7 +152,6 @@ proof fn Tables.tables_are_of(self, class: ClassId) {
   }
 
   unfold are_tables_of(@of(class), @layouts.classes[class], @layouts)
-  prove has_table(@of(class), @layouts.classes[class].parts[0], @layouts)
   prove every table in @of(class) {
     table.classes.size > 0 and table.suits(table.classes[0], @layouts.classes[class], @layouts)
   }
@@ -177,7 +174,6 @@ internal proof fn Tables.steps_are_in_order(self, class: ClassId) {
   claim is_construction_order(steps.map(step => step.part), @layouts, class)
 
   unfold are_steps_of(steps, class, @layouts, @all, @starts, @half_built)
-  unfold is_construction_order(steps.map(step => step.part), @layouts, class)
 }
 
 internal proof fn Tables.the_last_step_has_the_finished_tables(self, class: ClassId) {
