@@ -167,6 +167,5 @@ fn replace_pointers(edit memory: [u8], at: Int, from: [Pointer], to: [Pointer]) 
   }
 
   for pointer in from { memory.store_le32(at + pointer.offset, 0) }
-
   for pointer in to { memory.store_le32(at + pointer.offset, pointer.table) }
 }

@@ -6,7 +6,6 @@
 
 part moves, steps, proofs/moves, proofs/runtime, proofs/steps
 
-import hint
 import ./alignment { is_aligned }
 import ./declaration { Options, PointerSize }
 import ./half_built { HalfBuilt, Site }
@@ -336,8 +335,8 @@ pub fn Tables.dispatch(self, memory: [u8], at: Int, call: Call) -> Target fails 
 // the same object, or none if it has no such part.
 //
 // If the object has several, the answer is the one that this part inherits from, or the one that
-// inherits from this part. If that doesn't single one out, the cast is refused. In a
-// half-built object, only the live parts count.
+// inherits from this part. If that doesn't single one out, the cast is refused. In a half-built
+// object, only the live parts count.
 pub fn Tables.cast(self, memory: [u8], at: Int, from: ClassId, to: ClassId) -> Int?
     fails BadAddress | Refusal {
   claim if succeeds and @table_named(memory, at, from) is some(table) {
@@ -406,8 +405,6 @@ fn Tables.cast_among_live_parts(self, table: Table, at: Int, from: ClassId, to: 
   proved require @half_built.get(table.number - first_half_built) is some(found)
     and found.table == table
   proved require table.classes.has(from)
-
-  hint.no_inline()  // A second copy of the search in `cast` would slow it for finished objects.
 
   found = @half_built[table.number - first_half_built]
   prove found.is_made_from(@all[found.original - 1], @layouts)
