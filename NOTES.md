@@ -15,7 +15,7 @@ None.
 9. At every step, no call, cast or field access reaches a part that isn't live, and a cast to a base and back behaves as in a whole object.
 10. Moving between steps never changes a field, or a byte outside the object.
 11. A half-built part never passes for a finished object of its class.
-12. Asking for steps changes no existing layout, table or object, and asking again gives the same steps and tables. A program that never asks pays nothing for them.
+12. Asking for steps changes no existing layout, table or object, and asking again gives the same steps and tables. A program that never asks keeps its answers, speed and memory.
 
 ## Other rules
 - A class that inherits one base both shared and unshared is refused, with the paths named.
@@ -39,3 +39,5 @@ None.
 - A move is refused as a bad address if the object isn't at the step that the caller says, if it isn't wholly inside the buffer, or if it's forward from the last step. Its time doesn't depend on parts that are live at neither step, so it checks every pointer that it would write, and trusts the others to be zero.
 - Using a class's steps panics unless `add_steps` made them before the `tables` were taken.
 - Any part of a finished object leads to the whole object, so that it can be destroyed. A part of a half-built or ended object is refused as a bad address, and so is one whose object has had any of its table pointers overwritten.
+- Half-built tables are numbered from 2^31, in the order that they're asked for, so asking never changes a later class's table numbers. Running out of numbers of either kind panics, though that takes hundreds of gigabytes of tables.
+- A half-built table's `object_size` is that of its part's body, without the shared bases. A live part is still a bad address unless all of the object that's being built is inside the buffer.

@@ -1,6 +1,6 @@
 # objectlayout
 
-Object layout for a language with multiple inheritance, as a Stet package. Give it classes with fields, methods and parents, some of them shared (C++'s virtual bases). It gives back offsets, method tables and the address adjustment for each cast and call. It can also build objects in a byte buffer, and cast and call on them by their tables.
+Object layout for a language with multiple inheritance, as a Stet package. Give it classes with fields, methods and parents, some of them shared (C++'s virtual bases). It gives back offsets, method tables and the address adjustment for each cast and call. It can also build objects in a byte buffer, all at once or one part at a time, and cast and call on them by their tables.
 
 Add it with `stet add DIR local/objectlayout`, where DIR is this folder.
 
@@ -40,18 +40,65 @@ demo/main.stet adds fields and prints the tables. Build it with `stet build demo
 | `field(class, name)` | A `FieldAccess`: an upcast, and then an offset. |
 | `call(class, name)` | A `Call`: an upcast, and then a slot in that part's table, which has the method and the adjustment for its address. |
 | `method(id)`, `describe(class)` | A method's class and name, and a readable listing of an object and its tables. |
+| `add_steps(class)`, `describe_steps(class)` | Makes a class's construction steps, and then a readable listing of them. |
 
-Those steps work on any object that has such a part, even one whose class is added later, so a compiler can emit them as code.
+An Upcast, FieldAccess or Call works on any object that has such a part, even one whose class is added later, so a compiler can emit it as code.
 
 | At run time, on `hierarchy.tables` | Does |
 |-|-|
 | `of(class)` | Lists a class's tables. |
 | `build(edit memory, at, class)`, `append(edit memory, class)` | Builds an object with zeroed fields. |
-| `upcast`, `field`, `dispatch` | Takes the steps above, from a part's address. |
+| `upcast`, `field`, `dispatch` | Follows an Upcast, FieldAccess or Call from a part's address. |
 | `cast(memory, at, from, to)` | Casts up, down or across, like `dynamic_cast`. It gives none if the object has no such part. |
 | `table_at(memory, at, class)` | Gives a part's table, which says what the whole object is and where it starts. |
+| `steps(class)`, `numbered(number)` | Lists a class's construction steps, and gives a table by its number. |
+| `begin(edit memory, at, class)` | Zeroes an object, and puts it at step 0. |
+| `move_forward(edit memory, at, class, step)`, `move_back(…)` | Moves an object from the step that it's at. Back from step 0 ends it. |
+| `finished_object(memory, at, class)` | Gives the class and address of the finished object that a part is in, to destroy it. |
 
 An address that isn't a part of the expected class fails with `BadAddress`. But an aligned word that holds a suitable table's number can't be told from an object, even if it's a field, or is left from an object that was partly overwritten.
+
+## Constructors and destructors
+A base's constructor mustn't call a child's override before the child's fields are set. So a class has a *step* for each part, with tables of its own. Shared bases come first, and every part comes after those that it inherits from. With the four classes above:
+
+```stet
+classes.add_steps(bat)
+tables = classes.tables
+steps = tables.steps(bat)
+move = classes.call(animal, "move")
+var memory = List.filled(classes.layout(bat).size, u8(0))
+
+tables.begin(edit memory, 0, bat)
+for n, step in steps {
+  if n > 0 { tables.move_forward(edit memory, 0, bat, n - 1) }
+
+  // Run the constructor of step.class on step.offset here. If it fails, move back from step n,
+  // and then destroy the earlier steps as below.
+  target = tables.dispatch(memory, 16, move)
+  owner = classes.layout(classes.method(target.method).class)
+  Console.print("{classes.layout(step.class).name} at {step.offset}: {owner.name}.move")
+}
+
+// Destroy it through its Animal, which is at 16.
+object = tables.finished_object(memory, 16, animal)
+for n, step in reverse tables.steps(object.class) {
+  // Run the destructor of step.class on object.at + step.offset here.
+  Console.print("destroying {classes.layout(step.class).name}")
+  tables.move_back(edit memory, object.at, object.class, n)
+}
+```
+The first loop prints this, and the second destroys the Bat, the Flyer, the Mammal and the Animal:
+```text
+Animal at 16: Animal.move
+Mammal at 0: Animal.move
+Flyer at 8: Flyer.move
+Bat at 0: Flyer.move
+```
+At a step, that step's part and those that it inherits from are *live*. They answer calls, casts and field accesses as a whole object of that part's class would, but at their real addresses. Any other part is a bad address, even if it's finished. The last step is the finished object, so one from `build` or `append` is destroyed in the same way.
+
+A `Step` has its part's class and offset, and the offset and table number of each pointer that live parts use. The other pointers hold zero. Before the last step, a table's `is_half_built()` is true, which is the top bit of its number. Its `object` and `offset` are then those of the step's part, and the offset is negative in a shared base that lies before that part.
+
+A move fails with `BadAddress`, and changes nothing, if the object isn't at the step that you say or isn't wholly inside the buffer, or if it's forward from the last step. `finished_object` refuses a half-built or ended object likewise. Call `add_steps` before you take `classes.tables`, for each class that you'll begin or destroy: using steps that weren't made panics.
 
 ## The layout
 Every part begins with a table pointer, which holds its table's number, little-endian. A class uses the same one as its first unshared parent. Then come the other unshared parents and the fields, in the order declared, and a child fills its parent's tail padding. Shared bases go last. Pointers are 8 bytes, or 4 with `Hierarchy.new(Options { pointer_size: 4 })`.
@@ -59,7 +106,7 @@ Every part begins with a table pointer, which holds its table's number, little-e
 These are g++'s offsets for classes that each have a virtual method and at least a byte of fields. The tables are in this package's own form. Unlike C++, it refuses a class that inherits the same base both shared and unshared, so a shared base really does appear once.
 
 ## Speed
-In bench/main.stet, 100,000 classes are laid out in under a second. On a buffer of mixed objects, an upcast takes about 5 ns, a call 7 to 13 ns and a `cast` 16 ns.
+In bench/main.stet, 100,000 classes are laid out in under a second. On a buffer of mixed objects, an upcast takes about 6 ns, a call 7 to 13 ns and a `cast` 16 ns.
 
 A class keeps a record and at most one table for each of its parts. Each table has an offset for every shared base of its part, and a slot for every method name that the part or its primary parents declare. So a class's cost can grow as the square of its parts, and two shapes are expensive:
 - Each unshared diamond doubles an object's parts.
@@ -67,19 +114,28 @@ A class keeps a record and at most one table for each of its parts. Each table h
 
 Where there are shared bases, `add` also reads every method that their heirs declare, which takes time but no lasting memory. A chain of 1,000 classes that each override the same 1,000 methods of a shared base takes 7 s. A call of `field` or `call` may look at every part of its class, so keep the answers that you need again.
 
+Steps take no memory until `add_steps` makes them, and then they're kept. Each has a copy of all the tables of its part's class, so a class's steps cost about as much as the tables of all its parts' classes together, with a repeated class counted each time. That's 60 ms for a class with 100,000 parents, 140 ms for the end of a chain of 3,000, and 170 ms for 14 unshared diamonds. It's paid again for each class that's asked for, so ask only for those that you construct.
+
+A move reads and writes just the pointers of the parts that are live at either of its two steps. It takes about 20 ns in a small object, and averages 50 ns in the one with 100,000 parents. `begin` also zeroes the object, and `finished_object` reads all of its pointers.
+
 `Options.max_parts` limits the parts of one object, which stops the doubling. It isn't a limit on memory or time. With a `max_parts` of n, one class can still have n tables with n(n - 1)/2 shared offsets among them, at 8 bytes each, and a refusal can name up to n paths of up to n names. If you don't trust the classes, also limit how many there are, how many fields and methods each has, and how long their names are.
 
 ## What's proved, and what's tested
-These are proved for every Hierarchy, of the calls that return. The claims are in core/proved.stet, and on the functions that they name.
+These are proved for every Hierarchy, of the calls that return. The claims are in core/proved.stet and core/proved_steps.stet, and on the functions that they name.
 - **A shared base appears once.** If any part's class has a shared parent, the object has exactly one copy of it. Where there would also be an unshared copy, `add` checks for that on every call and refuses the class.
 - **A cast to a base and back gives the original address.** That's so from any part of any object that `build` or `append` made, whatever its fields hold, whether it goes to the base by `cast` or by `upcast`, and even if the upcast was compiled before the object's class was added. The one exception is the way back from a shared base that several copies of the class lead to, which is always refused.
 - **An ambiguous cast is refused.** `upcast` succeeds just when the base has one copy. If it has several, the refusal has a path to each, and each step of a path is to a declared parent.
 - **Nothing overlaps.** Every field has its declared size. Fields and table pointers are aligned, inside their object, and clear of each other.
 - `build` and `append` write table pointers and zeros, and leave the buffer's other bytes alone. `build` is refused just when the object wouldn't fit or be aligned, and then writes nothing.
-- Whatever the bytes hold, `table_at` only accepts an address that's aligned for a pointer. The table that it returns is for the class that was asked for, and its whole object is inside the buffer. `upcast` and `cast` give a part of the right class in that object, and `field` gives one of its fields, of the right name and size.
+- Whatever the bytes hold, `table_at` only accepts an address that's aligned for a pointer. The table that it returns is for the class that was asked for, and its whole object is inside the buffer. For a half-built table, that's the object that's being built. `upcast` and `cast` give a part of the right class in that object, and `field` gives one of its fields, of the right name and size.
 - No object has more than `max_parts` parts. Adding a class changes no earlier layout or table, so objects that were already built stay valid. A refused class changes nothing.
+- **Every part has exactly one step,** after those of all the parts that it inherits from. The last step is the finished object.
+- **Only live parts are reached.** At a step, a part's address is accepted just if the part is live. Upcasts, casts and field accesses lead only to live parts, even if they were compiled earlier. Each upcast and cast has the answer or the refusal that it has in a whole object of the step's class, at the real address, so a cast to a base and back behaves as it does there.
+- **A move changes no field, and no byte outside the object.** From the step that an object is at, it reaches the next or the one before, and back from the first it leaves every table pointer zero. It's accepted only if the object is inside the buffer and the live pointers hold that step's tables, and a refused one changes nothing. `begin` is refused just when `build` is, and otherwise leaves only zeros and the first step's pointers in the object.
+- `finished_object` finds a finished object from any of its parts, and refuses every part of a half-built or ended one.
+- `add_steps` changes no layout, table or earlier step, and a second call changes nothing. Adding a class changes no step.
 
-Only tested: that a call runs the right override on the right part, that a name means the most derived field or method, that competing overrides and ambiguous names are refused, that a path is the first in declaration order, and that `add` accepts every valid class and gives it all of its unshared parts. The indexes into a table's `shared_offsets` and `slots` are checked at run time, and that no bytes make those checks fail is only tested.
-- Every cast, call and field is compared with a plain model (tests/model.tests), on random hierarchies and on every choice of shared and unshared parents among four classes.
-- About 17,000 sizes, offsets, casts and calls are compared with g++, and so are the classes refused for competing overrides. That's skipped where there's no g++.
+Only tested: that a call runs the right override on the right part, and so on a live one, that the steps are in the exact order that NOTES.md gives, that a move is refused when you name another step than the object's, that a name means the most derived field or method, that competing overrides and ambiguous names are refused, that a path is the first in declaration order, and that `add` accepts every valid class and gives it all of its unshared parts. The indexes into a table's `shared_offsets` and `slots` are checked at run time, and that no bytes make those checks fail is only tested.
+- Every cast, call and field is compared with a plain model (tests/model.tests), on random hierarchies and on every choice of shared and unshared parents among four classes. That's done at every step too, and the model has its own order of steps.
+- About 17,000 sizes, offsets, casts and calls on finished objects are compared with g++, and so are the classes refused for competing overrides. That's skipped where there's no g++.
 - Damaged buffers and very large hierarchies have tests of their own.
