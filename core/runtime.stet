@@ -391,11 +391,6 @@ pub fn Tables.cast(self, memory: [u8], at: Int, from: ClassId, to: ClassId) -> I
   }
 
   table = @table_at(memory, at, from)
-  proof if lookup.upcast(@layouts, from, to) returns upcast
-      and @half_built_named(memory, at, from) is some(found) {
-    @an_upcast_is_relocated(found, @all[found.original - 1], upcast)
-  }
-
   if table.is_half_built() { return @cast_among_live_parts(table, at, from, to) }
   at - table.offset + try @offset_of_cast(table, from, to)
 }
@@ -405,9 +400,16 @@ fn Tables.cast_among_live_parts(self, table: Table, at: Int, from: ClassId, to: 
   proved require @half_built.get(table.number - first_half_built) is some(found)
     and found.table == table
   proved require table.classes.has(from)
+  claim if lookup.upcast(@layouts, from, to) returns upcast {
+    succeeds and result is some(there) and exact_distance(table, upcast) == there - at
+  }
 
   found = @half_built[table.number - first_half_built]
   prove found.is_made_from(@all[found.original - 1], @layouts)
+  proof if lookup.upcast(@layouts, from, to) returns upcast {
+    @an_upcast_is_relocated(found, @all[found.original - 1], upcast)
+  }
+
   offset = try @offset_of_cast(@all[found.original - 1], from, to)
   proof found.site.has_its_copy(@layouts, to, offset)
   at - found.offset + found.site.relocate(@layouts, offset)
@@ -418,6 +420,10 @@ inline fn Tables.offset_of_cast(self, table: Table, from: ClassId, to: ClassId) 
   proved require table.is_sound(@layouts) and table.classes.has(from)
   claim if succeeds and result is some(offset) {
     @layouts.classes[table.object].has_copy(to, offset)
+  }
+
+  claim if lookup.upcast(@layouts, from, to) returns upcast {
+    succeeds and result is some(offset) and exact_distance(table, upcast) == offset - table.offset
   }
 
   prove table.suits(from, @layouts.classes[table.object], @layouts)
