@@ -114,7 +114,7 @@ A class keeps a record and at most one table for each of its parts. Each table h
 
 Where there are shared bases, `add` also reads every method that their heirs declare, which takes time but no lasting memory. A chain of 1,000 classes that each override the same 1,000 methods of a shared base takes 7 s. A call of `field` or `call` may look at every part of its class, so keep the answers that you need again.
 
-Steps take no memory until `add_steps` makes them, and then they're kept. Each has a copy of all the tables of its part's class, so a class's steps cost about as much as the tables of all its parts' classes together, with a repeated class counted each time. That's 60 ms for a class with 100,000 parents, 140 ms for the end of a chain of 3,000, and 170 ms for 14 unshared diamonds. It's paid again for each class that's asked for, so ask only for those that you construct.
+Steps take no memory until `add_steps` makes them, and then they're kept. Each has a copy of all the tables of its part's class, so a class's steps cost about as much as the tables of all its parts' classes together, with a repeated class counted each time. That's 60 ms for a class with 100,000 parents, 140 ms for the end of a chain of 3,000, and 170 ms for 14 unshared diamonds. With 18, which make a million parts, it's 4 s, and the program takes 2.5 GB. It's paid again for each class that's asked for, so ask only for those that you construct.
 
 A move reads and writes just the pointers of the parts that are live at either of its two steps. It takes about 20 ns in a small object, and averages 50 ns in the one with 100,000 parents. `begin` also zeroes the object, and `finished_object` reads all of its pointers.
 
