@@ -93,8 +93,6 @@ internal proof fn Site.keeps_pointers_apart(self, layouts: Layouts, at: Int, oth
       and layouts.classes[@class(layouts)].shared_bases.has(body) {
     @is_outside_its_shared_bases(layouts, body)
   }
-
-  layouts.part_is_in_its_shared_base(@class(layouts), other)
 }
 
 internal proof fn Site.stays_the_same(self, layouts: Layouts, grown: Layouts) {
