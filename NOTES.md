@@ -1,7 +1,7 @@
 # Notes
 
 ## Open questions about the spec
-None.
+- **Is a nanosecond on `upcast` within "today's speed"?** A tight loop of one upcast takes about a quarter longer than before steps were added (5 ns became 6.4), even if none are asked for. The compiler no longer specializes that loop, now that a pointer can name two kinds of table. A lone upcast, calls and casts are as fast as they were. One list for both kinds should win it back, but would make every Table larger, or need a second copy of each half-built one.
 
 ## Rules that must always hold
 1. A shared base appears exactly once in an object, however many paths lead to it.
