@@ -1,7 +1,7 @@
 # Notes
 
 ## Open questions about the spec
-- **Is a nanosecond on `upcast` within "today's speed"?** A tight loop of one upcast takes about a quarter longer than before steps were added (5 ns became 6.4), even if none are asked for. The compiler no longer specializes that loop, now that a pointer can name two kinds of table. A lone upcast, calls and casts are as fast as they were. One list for both kinds should win it back, but would make every Table larger, or need a second copy of each half-built one.
+- **Is it right to refuse a downcast through a shared base?** The ticket asks for a downcast from any base, but a shared base is at no fixed distance from its heir. In README.md's example, the Animal is 8 bytes after a Mammal that's alone, and 16 after a Bat's. Any one number would send emitted code to the wrong part, against rules 3 and 6. So it's refused at compile time, as C++ refuses that `static_cast`, and the general cast still answers it.
 
 ## Rules that must always hold
 1. A shared base appears exactly once in an object, however many paths lead to it.
@@ -16,6 +16,8 @@
 10. Moving between steps never changes a field, or a byte outside the object.
 11. A half-built part never passes for a finished object of its class.
 12. Asking for steps changes no existing layout, table or object, and asking again gives the same steps and tables. A program that never asks keeps its answers, speed and memory.
+13. Following a downcast changes no byte, and whatever the bytes hold, it never gives an address outside the buffer.
+14. Asking for a downcast changes no layout, table or other answer.
 
 ## Other rules
 - A class that inherits one base both shared and unshared is refused, with the paths named.
@@ -41,3 +43,5 @@
 - Any part of a finished object leads to the whole object, so that it can be destroyed. A part of a half-built or ended object is refused as a bad address, and so is one whose object has had any of its table pointers overwritten.
 - Half-built tables are numbered from 2^31, in the order that they're asked for, so asking never changes a later class's table numbers. Running out of numbers of either kind panics, though that takes hundreds of gigabytes of tables.
 - A half-built table's `object_size` is that of its part's body, without the shared bases. A live part is still a bad address unless all of the object that's being built is inside the buffer.
+- A downcast is refused where the upcast from the heir to the base is, with the same reason and paths. Otherwise it's refused, with the path named, just if the base is a shared base of the heir or is inside one. An heir that's itself shared, or has other shared bases, is fine.
+- Following a downcast is a bad address where an upcast from the base would be. It's also one, as `not_a_part` with the address that was given, if that part doesn't belong to an heir of the class, or the heir isn't live. It never goes across, and its time doesn't depend on how many parts the object has.
