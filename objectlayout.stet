@@ -38,6 +38,7 @@ pub type MethodId = method.MethodId
 pub type Method = method.Method
 
 pub type Upcast = lookup.Upcast
+pub type Downcast = lookup.Downcast
 pub type FieldAccess = lookup.FieldAccess
 pub type Call = method.Call
 pub type Target = runtime.Target

@@ -3,7 +3,7 @@
 import ./declaration { Class, Options }
 import ./layout { ClassId, Layout, Layouts }
 import ./listing
-import ./lookup { FieldAccess, Upcast }
+import ./lookup { Downcast, FieldAccess, Upcast }
 import ./method { Call, Method, MethodId, Methods }
 import ./overrides
 import ./refusal { Refusal }
@@ -98,6 +98,12 @@ pub fn Hierarchy.upcast(self, from: ClassId, to: ClassId) -> Upcast fails Refusa
   }
 
   lookup.upcast(@tables.layouts, from, to)
+}
+
+// Says how to cast a class to itself or to one of its heirs, by a fixed adjustment. It's refused
+// where the opposite upcast is, and where that goes through a shared base.
+pub fn Hierarchy.downcast(self, from: ClassId, to: ClassId) -> Downcast fails Refusal {
+  lookup.downcast(@tables.layouts, from, to)
 }
 
 // Says how to reach a field that a class declares or inherits. A class's field hides those of the

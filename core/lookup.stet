@@ -1,4 +1,5 @@
-// Works out, at compile time, how to get from a class to one of its bases or fields.
+// Works out, at compile time, how to get from a class to one of its bases or fields, and back from
+// a base.
 
 import ./layout { ClassId, Layout, Layouts, Part, SharedBase }
 import ./refusal { Refusal }
@@ -9,6 +10,14 @@ pub type Upcast {
   pub readonly from: ClassId,
   pub readonly to: ClassId,
   pub readonly shared_slot: Size?,
+  pub readonly offset: Size,
+}
+
+// How to turn the address of a `from` part into that of the `to` part that inherits from it, in any
+// object: subtract `offset`.
+pub type Downcast {
+  pub readonly from: ClassId,
+  pub readonly to: ClassId,
   pub readonly offset: Size,
 }
 
@@ -52,6 +61,18 @@ internal fn upcast(layouts: Layouts, from: ClassId, to: ClassId) -> Upcast fails
     [only] => upcast_to_part(layouts, from, only.part)
     else => fail ambiguous_cast(layouts, from, to)
   }
+}
+
+internal fn downcast(layouts: Layouts, from: ClassId, to: ClassId) -> Downcast fails Refusal {
+  mirror = upcast(layouts, to, from)
+
+  // A shared base moves from one kind of object to another, so no one number is right for them all.
+  if mirror.shared_slot is not none {
+    heir = layouts.classes[to]
+    fail layouts.conflict(heir, :through_shared_base, from.name, [heir.copies(from)[0].part])
+  }
+
+  Downcast { from, to, offset: mirror.offset }
 }
 
 internal fn field(layouts: Layouts, class: ClassId, name: Str) -> FieldAccess fails Refusal {

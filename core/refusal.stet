@@ -16,6 +16,7 @@ pub type Reason =
   | ambiguous_field
   | no_such_method
   | ambiguous_method
+  | through_shared_base
 
 // The names of the classes on the way from a class down to one of its parts, including both ends.
 pub type InheritancePath = List<Text>
@@ -44,6 +45,7 @@ pub Refusal is Shown {
       :ambiguous_field => "the field {@name} is ambiguous in {@class}: {paths}"
       :no_such_method => "{@class} has no method {@name}"
       :ambiguous_method => "the method {@name} is ambiguous in {@class}: {paths}"
+      :through_shared_base => "{@name} is at no fixed distance from {@class}, as it's reached through a shared base: {paths}"
     }
   }
 }

@@ -146,6 +146,7 @@ fn Pair.check_answers(self, built: Built) {
     for to in @ids {
       @check_upcast(built, piece, at, to)
       @check_cast(built, piece, at, to)
+      @check_downcast(built, piece, at, to)
     }
 
     for name in method_names { @check_call(built, piece, at, name) }
@@ -305,6 +306,27 @@ fn Pair.check_cast(self, built: Built, piece: Piece, at: Int, to: ClassId) {
   }
 
   expect answers.size <= 1 and found == answers.first().map(answer => built.addresses[answer])
+}
+
+fn Pair.check_downcast(self, built: Built, piece: Piece, at: Int, to: ClassId) {
+  (from, alone) = (@ids[piece.class()], whole(Int(to)))
+  bases = @model.copies(alone, piece.class())
+  is_fixed = bases.size == 1 and not bases[0].is_in_shared_base
+  downcast = @real.downcast(from, to) catch refusal {
+    reason: Reason = match bases.size {
+      0 => :not_a_base
+      1 => :through_shared_base
+      else => :ambiguous_cast
+    }
+
+    expect not is_fixed and @names_rivals(refusal, reason, alone, bases)
+    return
+  }
+
+  expect is_fixed
+  for heir in @model.heirs(built.object, piece, Int(to)) {
+    expect at - downcast.offset == built.addresses[heir]
+  }
 }
 
 fn Pair.check_call(self, built: Built, piece: Piece, at: Int, name: Str) {

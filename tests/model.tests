@@ -85,11 +85,16 @@ pub fn Model.copies(self, piece: Piece, class: Int) -> List<Piece> {
   @within(piece).filter(base => base.class() == class)
 }
 
+// The copies of a class in an object that are this piece, or inherit from it.
+pub fn Model.heirs(self, object: Piece, piece: Piece, class: Int) -> List<Piece> {
+  @copies(object, class).filter(other => @within(other).has(piece))
+}
+
 // The pieces that a cast could mean: bases first, then heirs, and then any in the object.
 pub fn Model.cast(self, object: Piece, piece: Piece, class: Int) -> List<Piece> {
   bases = @copies(piece, class)
   if not bases.is_empty() { return bases }
-  heirs = @copies(object, class).filter(other => @within(other).has(piece))
+  heirs = @heirs(object, piece, class)
   if heirs.is_empty() { @copies(object, class) } else { heirs }
 }
 
