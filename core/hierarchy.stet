@@ -103,7 +103,7 @@ pub fn Hierarchy.upcast(self, from: ClassId, to: ClassId) -> Upcast fails Refusa
 // Says how to cast a class to itself or to one of its heirs, by a fixed adjustment. It's refused
 // where the opposite upcast is, and where that goes through a shared base.
 pub fn Hierarchy.downcast(self, from: ClassId, to: ClassId) -> Downcast fails Refusal {
-  lookup.downcast(@tables.layouts, from, to)
+  lookup.downcast(@tables.layouts, @tables.of(to), from, to)
 }
 
 // Says how to reach a field that a class declares or inherits. A class's field hides those of the

@@ -3,6 +3,7 @@
 
 import ./layout { ClassId, Layout, Layouts, Part, SharedBase }
 import ./refusal { Refusal }
+import ./table { Table }
 
 // How to turn the address of a `from` part into that of its `to` part, in any object. If there's a
 // `shared_slot`, add the shared offset that the part's table has in that slot. Then add `offset`.
@@ -19,6 +20,9 @@ pub type Downcast {
   pub readonly from: ClassId,
   pub readonly to: ClassId,
   pub readonly offset: Size,
+  // How many of an object's tables the heir's comes before the base's. A body moves as a whole, so
+  // this too is the same in every object.
+  internal readonly tables_back: Size,
 }
 
 // A field is `offset` bytes into the part that `upcast` leads to.
@@ -63,7 +67,9 @@ internal fn upcast(layouts: Layouts, from: ClassId, to: ClassId) -> Upcast fails
   }
 }
 
-internal fn downcast(layouts: Layouts, from: ClassId, to: ClassId) -> Downcast fails Refusal {
+// `tables` are those of the heir, `to`.
+internal fn downcast(layouts: Layouts, tables: [Table], from: ClassId, to: ClassId) -> Downcast
+    fails Refusal {
   mirror = upcast(layouts, to, from)
 
   // A shared base moves from one kind of object to another, so no one number is right for them all.
@@ -72,7 +78,8 @@ internal fn downcast(layouts: Layouts, from: ClassId, to: ClassId) -> Downcast f
     fail layouts.conflict(heir, :through_shared_base, from.name, [heir.copies(from)[0].part])
   }
 
-  Downcast { from, to, offset: mirror.offset }
+  tables_back = tables.partition_point(table => table.offset < mirror.offset)
+  Downcast { from, to, offset: mirror.offset, tables_back }
 }
 
 internal fn field(layouts: Layouts, class: ClassId, name: Str) -> FieldAccess fails Refusal {

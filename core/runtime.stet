@@ -10,7 +10,7 @@ import ./alignment { is_aligned }
 import ./declaration { Options, PointerSize }
 import ./half_built { HalfBuilt, Site }
 import ./layout { ClassId, Entry, Layout, Layouts, Part, are_apart }
-import ./lookup { FieldAccess, Upcast }
+import ./lookup { Downcast, FieldAccess, Upcast }
 import ./method { Call, MethodId }
 import ./order { is_construction_order }
 import ./refusal { Refusal }
@@ -315,6 +315,31 @@ pub fn Tables.upcast(self, memory: [u8], at: Int, upcast: Upcast) -> Int fails B
   }
 
   at + distance(table, upcast)
+}
+
+// Given the address of a `downcast.from` part, returns that of the `downcast.to` part that inherits
+// from it. It's a bad address if there's no such part, or in a half-built object, no live one.
+pub fn Tables.downcast(self, memory: [u8], at: Int, downcast: Downcast) -> Int fails BadAddress {
+  table = @table_at(memory, at, downcast.from)
+
+  // The live parts are those of a whole object of the step's class, so its table answers for them.
+  number = if table.is_half_built() {
+    @half_built[table.number - first_half_built].original
+  } else {
+    table.number
+  }
+
+  if not @has_heir(@all[number - 1], downcast) { fail :not_a_part(at) }
+  at - downcast.offset
+}
+
+// Whether a finished object has the heir where a downcast from this table's pointer leads. The
+// bytes there could be a field's or another object's, so this asks the object's tables instead.
+inline fn Tables.has_heir(self, base: Table, downcast: Downcast) -> Bool {
+  @all.get(base.number - 1 - downcast.tables_back) is some(heir)
+    and heir.object == base.object
+    and heir.offset == base.offset - downcast.offset
+    and heir.classes.get(@layouts.classes[downcast.to].depth) == downcast.to
 }
 
 // Given the address of a part, returns that of one of its fields.

@@ -324,8 +324,14 @@ fn Pair.check_downcast(self, built: Built, piece: Piece, at: Int, to: ClassId) {
   }
 
   expect is_fixed
-  for heir in @model.heirs(built.object, piece, Int(to)) {
+  heirs = @model.heirs(built.object, piece, Int(to))
+  if heirs.is_empty() {
+    expect @real.tables.downcast(built.memory, at, downcast) fails :not_a_part(_)
+  }
+
+  for heir in heirs {
     expect at - downcast.offset == built.addresses[heir]
+    expect @real.tables.downcast(built.memory, at, downcast) == built.addresses[heir]
   }
 }
 

@@ -126,6 +126,7 @@ fn Objects.check_answers(self, at: Int) {
   for from in @ids {
     _ = tables.table_at(@memory, at, from) catch _ {
       expect not (tables.upcast(@memory, at, @classes.upcast(from, from)) succeeds)
+      expect not (tables.downcast(@memory, at, @classes.downcast(from, from)) succeeds)
       continue
     }
 
@@ -142,6 +143,13 @@ fn Objects.check_answers(self, at: Int) {
     for to in @ids {
       upcast = @classes.upcast(from, to) catch _ { continue }
       @check_inside(tables.upcast(@memory, at, upcast), to)
+    }
+
+    for to in @ids {
+      downcast = @classes.downcast(from, to) catch _ { continue }
+      heir = tables.downcast(@memory, at, downcast) catch _ { continue }
+      @check_inside(heir, to)
+      expect tables.cast(@memory, at, from, to) == heir
     }
 
     for name in field_names {

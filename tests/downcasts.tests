@@ -1,7 +1,8 @@
 // Casts down by a fixed adjustment.
 
-import objectlayout { Downcast, Hierarchy, Options }
-import ./notation { bats, hierarchy, id, parts, refusal }
+import objectlayout { BadAddress, Downcast, Hierarchy, Options }
+import ./notation { bats, hierarchy, id, parse, parts, refusal }
+import ./staged { Staged }
 
 fn widgets() -> Hierarchy {
   hierarchy([
@@ -22,6 +23,17 @@ fn items() -> Hierarchy {
 
 fn downcast(classes: Hierarchy, from: Str, to: Str) -> Downcast {
   classes.downcast(id(classes, from), id(classes, to))
+}
+
+// A buffer with an object of each of these classes.
+fn objects(classes: Hierarchy, names: Str) -> List<u8> {
+  var memory = List<u8>()
+  for name in names.words() { _ = classes.tables.append(edit memory, id(classes, name)) }
+  memory
+}
+
+fn follow(classes: Hierarchy, memory: [u8], at: Int, from: Str, to: Str) -> Int {
+  classes.tables.downcast(memory, at, downcast(classes, from, to))
 }
 
 test "a downcast subtracts the base's offset in its heir" {
@@ -58,4 +70,80 @@ test "a base inside a shared base casts down as far as that, and no further" {
   expect downcast(classes, "A", "V").offset == 8
   expect refusal(() => downcast(classes, "A", "D"))
     == "A is at no fixed distance from D, as it's reached through a shared base: D -> V -> A"
+}
+
+test "a downcast leads from the base's part to the heir's" {
+  classes = widgets()
+  var memory: List<u8> = [255]
+  expect classes.tables.append(edit memory, id(classes, "Label")) == 8
+  expect follow(classes, memory, 24, "Named", "Label") == 8
+  expect follow(classes, memory, 8, each("Shape", "Label"), "Label") == 8
+
+  button = objects(classes, "Button")
+  expect follow(classes, button, 32, "Named", "Label") == 16
+  expect follow(classes, button, 32, "Named", "Button") == 0
+  expect follow(items(), objects(items(), "Item"), 8, "Mark", "Item") == 0
+}
+
+test "each copy of a base casts down to its own heir, and never across" {
+  classes = widgets()
+  card = objects(classes, "Card")
+  expect follow(classes, card, 16, "Named", "Label") == 0
+  expect follow(classes, card, 56, "Named", "Label") == 40
+  expect follow(classes, card, 56, "Named", "Title") == 40
+  expect follow(classes, card, 16, "Named", "Title") fails BadAddress(:not_a_part(16))
+  expect classes.tables.cast(card, 16, id(classes, "Named"), id(classes, "Title")) == 40
+}
+
+test "objects that only lie as an heir's bases would are bad addresses" {
+  classes = widgets()
+  memory = objects(classes, "Shape Named Shape")
+  expect memory.size == 48
+  expect follow(classes, memory, 16, "Named", "Label") fails BadAddress(:not_a_part(16))
+  expect follow(classes, memory, 0, "Shape", "Label") fails BadAddress(:not_a_part(0))
+  expect follow(classes, objects(classes, "Named"), 0, "Named", "Label") fails BadAddress(
+    :not_a_part(0)
+  )
+}
+
+test "a downcast is a bad address where an upcast from the base is" {
+  classes = widgets()
+  label = objects(classes, "Label")
+  (at, size) = each((-8, 40), (0, 40), (8, 40), (20, 40), (40, 40), (16, 39))
+  upcast = classes.upcast(id(classes, "Named"), id(classes, "Named"))
+  expect follow(classes, label[..size], at, "Named", "Label") fails BadAddress(_)
+  expect refusal(() => follow(classes, label[..size], at, "Named", "Label"))
+    == refusal(() => classes.tables.upcast(label[..size], at, upcast))
+}
+
+test "a field that holds the heir's table number doesn't pass for the heir" {
+  var classes = widgets()
+  _ = classes.add(parse(classes, "Pair | first=8 second=8"))
+  _ = classes.add(parse(classes, "Entry: Pair Named"))
+  expect parts(classes, "Entry") == "Entry@0 Pair@0 Named@24"
+  var memory = objects(classes, "Entry Shape")
+  memory.store_le32(8, classes.tables.of(id(classes, "Label"))[0].number)
+  expect follow(classes, memory, 24, "Named", "Label") fails BadAddress(:not_a_part(24))
+}
+
+test "a downcast that was compiled earlier works in a later class, even one that shares the heir" {
+  var classes = widgets()
+  to_label = downcast(classes, "Named", "Label")
+  _ = classes.add(parse(classes, "Menu: Clickable *Label | items=8"))
+  expect classes.tables.downcast(objects(classes, "Menu"), 40, to_label) == 24
+}
+
+test "a downcast reaches an heir only while that's live" {
+  // The steps are Clickable, Shape, Named, Label and Button.
+  var button = Staged.new(widgets(), "Button")
+  for step in [0, 1, 2, 3, 4, 3, 2, 1, 0, -1] {
+    button.move_to(step)
+    for (heir, first_step, at) in [("Named", 2, 32), ("Label", 3, 16), ("Button", 4, 0)] {
+      found = some(follow(button.classes, button.memory, 32, "Named", heir)) catch BadAddress(_) {
+        none
+      }
+
+      expect found == if step >= first_step { some(at) } else { none }
+    }
+  }
 }
