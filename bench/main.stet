@@ -91,6 +91,20 @@ fn time_objects() {
   time_each("cast across", addresses, at => tables.cast(memory, at, base, interface) else 0)
 }
 
+// Times a downcast from a class's last parent, which shouldn't depend on how many it has.
+fn time_downcasts(parent_count: Int) {
+  var classes = Hierarchy.new(), ids = List<ClassId>(), memory = List<u8>()
+  wide(edit classes, edit ids, parent_count)
+  tables = classes.tables
+  (base, heir) = (ids[ids.size - 2], ids[ids.size - 1])
+  downcast = classes.downcast(base, heir)
+  parts = List.filled_by(10, _ => tables.append(edit memory, heir) + downcast.offset)
+  addresses = List.filled_by(10_000, n => parts[n % parts.size])
+
+  title = "downcast among {parent_count.with_commas()} parents"
+  time_each(title, addresses, at => tables.downcast(memory, at, downcast))
+}
+
 // Times making the last class's steps, and then taking an object through them and back.
 fn time_steps<E>(title: Str, rounds: Int, fill: fn(edit Hierarchy, edit List<ClassId>) fails E)
     fails E | BadAddress {
@@ -132,6 +146,8 @@ fn main() {
     (edit classes, edit ids) => diamonds(edit classes, edit ids, 18, false),
   )
   time_objects()
+  time_downcasts(2)
+  time_downcasts(100_000)
   time_steps(
     "a shared diamond",
     1_000_000,

@@ -14,6 +14,7 @@ const prelude = """
   #include <cstdio>
   #include <type_traits>
   struct Ran \{ int id; void* self; };
+  template <class A, class B> concept can_cast = requires(A* part) \{ static_cast<B*>(part); };
   static int failures;
   #define CHECK(e) if (!(e)) \{ failures++; std::printf("line %d: %s\\n", __LINE__, #e); }
 
@@ -89,6 +90,8 @@ fn Source.check_part(edit self, classes: Hierarchy, ids: [ClassId], memory: [u8]
     }
   }
 
+  for to in ids { @check_downcast(classes, memory, part, to) }
+
   for name in method_names {
     call = classes.call(part.class, name) catch _ {
       @check("!can_call_{name}<{layout.name}>")
@@ -99,6 +102,18 @@ fn Source.check_part(edit self, classes: Hierarchy, ids: [ClassId], memory: [u8]
     @check("{pointer}->{name}().id == {Int(classes.method(target.method).class)}")
     @check("{pointer}->{name}().self == start + {target.at}")
   }
+}
+
+// C++ refuses the same casts, but doesn't check that the heir is there.
+fn Source.check_downcast(edit self, classes: Hierarchy, memory: [u8], part: Part, to: ClassId) {
+  (base, heir) = (classes.layout(part.class).name, classes.layout(to).name)
+  downcast = classes.downcast(part.class, to) catch e {
+    if e.reason is not :not_a_base { @check("(!can_cast<{base}, {heir}>)") }
+    return
+  }
+
+  at = classes.tables.downcast(memory, part.offset, downcast) catch _ { return }
+  @check("(char*)static_cast<{heir}*>(({base}*)(start + {part.offset})) == start + {at}")
 }
 
 fn is_ambiguous_base(classes: Hierarchy, from: ClassId, to: ClassId) -> Bool {

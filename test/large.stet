@@ -76,6 +76,10 @@ fn many_parents() {
       classes.tables.cast(memory, base, root, parent.class) == part,
       "the cast back to a parent",
     )
+    check(
+      classes.tables.downcast(memory, part, classes.downcast(parent.class, child)) == object,
+      "the downcast from a parent",
+    )
 
     own = classes.find("V{n}") else panic("it was added above")
     own_at = classes.tables.upcast(memory, part, classes.upcast(parent.class, own))
@@ -151,6 +155,14 @@ fn stacked_diamonds() {
         "a cast down a diamond",
       )
     }
+  }
+
+  // Every second Root belongs to an L0, and the others only lie beside one.
+  to_left = classes.downcast(root, classes.find("L0") else panic("it was added above"))
+  for copy_number in 0..1 << 16 {
+    at = 8 * copy_number
+    left = some(classes.tables.downcast(memory, at, to_left)) catch _ { none }
+    check(left == if copy_number % 2 == 0 { some(at) } else { none }, "a downcast in a diamond")
   }
 
   construct_and_destroy(edit classes, top)
