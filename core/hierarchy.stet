@@ -103,6 +103,15 @@ pub fn Hierarchy.upcast(self, from: ClassId, to: ClassId) -> Upcast fails Refusa
 // Says how to cast a class to itself or to one of its heirs, by a fixed adjustment. It's refused
 // where the opposite upcast is, and where that goes through a shared base.
 pub fn Hierarchy.downcast(self, from: ClassId, to: ClassId) -> Downcast fails Refusal {
+  claim if @upcast(to, from) fails refusal { fails same and same == refusal }
+  claim if @upcast(to, from) returns mirror {
+    if mirror.shared_slot is none {
+      succeeds and result.offset == mirror.offset
+    } else {
+      fails Refusal { reason: :through_shared_base, .. }
+    }
+  }
+
   lookup.downcast(@tables.layouts, @tables.of(to), from, to)
 }
 

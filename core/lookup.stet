@@ -3,7 +3,7 @@
 
 import ./layout { ClassId, Layout, Layouts, Part, SharedBase }
 import ./refusal { Refusal }
-import ./table { Table }
+import ./table { Table, are_tables_of }
 
 // How to turn the address of a `from` part into that of its `to` part, in any object. If there's a
 // `shared_slot`, add the shared offset that the part's table has in that slot. Then add `offset`.
@@ -47,6 +47,17 @@ internal spec fn Upcast.is_for(self, layouts: Layouts) -> Bool {
     and any at in 0..layout.parts.size { @leads_to(layout, at) }
 }
 
+// Whether the base is in the heir's own body, at the pointer of the table that this counts to.
+// `tables` are the heir's.
+internal spec fn Downcast.is_for(self, layouts: Layouts, tables: [Table]) -> Bool {
+  layouts.classes.get(Int(@to)) is some(heir)
+    and tables.get(@tables_back) is some(table)
+    and table.offset == @offset
+    and any part in heir.parts {
+      part.class == @from and part.offset == @offset and part.shared_base is none
+    }
+}
+
 internal spec fn FieldAccess.is_for(self, layouts: Layouts, name: Str) -> Bool {
   @upcast.is_for(layouts)
     and layouts.classes.get(Int(@upcast.to)) is some(owner)
@@ -70,6 +81,11 @@ internal fn upcast(layouts: Layouts, from: ClassId, to: ClassId) -> Upcast fails
 // `tables` are those of the heir, `to`.
 internal fn downcast(layouts: Layouts, tables: [Table], from: ClassId, to: ClassId) -> Downcast
     fails Refusal {
+  proved require layouts.has(to) and are_tables_of(tables, layouts.classes[to], layouts)
+  claim if succeeds {
+    result.from == from and result.to == to and result.is_for(layouts, tables)
+  }
+
   mirror = upcast(layouts, to, from)
 
   // A shared base moves from one kind of object to another, so no one number is right for them all.

@@ -1,6 +1,6 @@
 // The rules that hold of every Hierarchy, whichever classes it has.
 
-part proved_steps
+part proved_downcasts, proved_steps
 
 import ./alignment { is_aligned }
 import ./half_built { Site }

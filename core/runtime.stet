@@ -4,8 +4,9 @@
 // Nothing here knows an object's class except from its bytes. Those may hold anything, so each
 // table pointer is checked as it's read.
 
-part moves, steps, proofs/moves, proofs/runtime, proofs/steps
+part moves, steps, proofs/downcast, proofs/moves, proofs/runtime, proofs/steps
 
+import cost
 import ./alignment { is_aligned }
 import ./declaration { Options, PointerSize }
 import ./half_built { HalfBuilt, Site }
@@ -28,6 +29,7 @@ pub type Tables {
 }
   claim @all.size < first_half_built
   claim @starts.size == @layouts.classes.size + 1 and @starts[@layouts.classes.size] == @all.size
+  claim @starts[0] == 0
   claim every n in 0..@layouts.classes.size { @starts[n] <= @starts[n + 1] <= @all.size }
   claim every n, object in @layouts.classes {
     are_tables_of(@all[@starts[n]..@starts[n + 1]], object, @layouts)
@@ -320,6 +322,21 @@ pub fn Tables.upcast(self, memory: [u8], at: Int, upcast: Upcast) -> Int fails B
 // Given the address of a `downcast.from` part, returns that of the `downcast.to` part that inherits
 // from it. It's a bad address if there's no such part, or in a half-built object, no live one.
 pub fn Tables.downcast(self, memory: [u8], at: Int, downcast: Downcast) -> Int fails BadAddress {
+  claim cost.steps() <= 10
+  claim if @table_at(memory, at, downcast.from) fails bad { fails same and same == bad }
+  claim if succeeds { result == at - downcast.offset }
+
+  claim if @can_follow(downcast) and @table_named(memory, at, downcast.from) is some(table) {
+    succeeds == @layouts.classes[table.object].has_copy(downcast.to, table.offset - downcast.offset)
+  }
+
+  claim if @can_follow(downcast)
+      and @half_built_named(memory, at, downcast.from) is some(found)
+      and @original_of(found) is some(original) {
+    succeeds
+      == @layouts.classes[original.object].has_copy(downcast.to, original.offset - downcast.offset)
+  }
+
   table = @table_at(memory, at, downcast.from)
 
   // The live parts are those of a whole object of the step's class, so its table answers for them.
@@ -333,9 +350,19 @@ pub fn Tables.downcast(self, memory: [u8], at: Int, downcast: Downcast) -> Int f
   at - downcast.offset
 }
 
+internal spec fn Tables.can_follow(self, downcast: Downcast) -> Bool {
+  @layouts.has(downcast.to) and downcast.is_for(@layouts, @of(downcast.to))
+}
+
 // Whether a finished object has the heir where a downcast from this table's pointer leads. The
 // bytes there could be a field's or another object's, so this asks the object's tables instead.
 inline fn Tables.has_heir(self, base: Table, downcast: Downcast) -> Bool {
+  proved require @all.get(base.number - 1) == base
+  claim if @can_follow(downcast) {
+    result == @layouts.classes[base.object].has_copy(downcast.to, base.offset - downcast.offset)
+  }
+
+  proof if @can_follow(downcast) { @a_downcast_counts_back_to_its_heir(base, downcast) }
   @all.get(base.number - 1 - downcast.tables_back) is some(heir)
     and heir.object == base.object
     and heir.offset == base.offset - downcast.offset
