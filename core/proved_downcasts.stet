@@ -72,9 +72,6 @@ pub proof fn a_downcast_leads_only_to_an_heir(
   }
 
   tables.a_part_has_its_table(memory, start, class, at)
-  if earlier.downcast(base.class, to) returns downcast {
-    tables.a_downcast_stays_valid(earlier.tables, downcast)
-  }
 }
 
 // Whatever the bytes hold, the heir's body is inside the buffer.
@@ -94,7 +91,6 @@ pub proof fn a_downcast_stays_inside_the_buffer(
   }
 
   if earlier.downcast(from, to) returns downcast {
-    classes.tables.a_downcast_stays_valid(earlier.tables, downcast)
     classes.tables.a_downcast_finds_an_heir(memory, at, downcast)
   }
 }

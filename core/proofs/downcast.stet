@@ -20,9 +20,7 @@ proof fn Tables.a_body_keeps_its_tables(self, class: ClassId, at: Int, first: In
   @pointers_fit(part.class)
   if n > 0 { @a_body_keeps_its_tables(class, at, first, n - 1) }
   @a_body_keeps_its_pointers(class, at, inner[n].offset)
-  prove @has_pointer_at(part.class, inner[n].offset)
   if first + n < outer.size {
-    prove @has_pointer_at(class, outer[first + n].offset)
     @a_body_keeps_its_pointers(class, at, outer[first + n].offset - part.offset)
   }
 }
@@ -42,7 +40,6 @@ proof fn Tables.a_body_keeps_its_pointers(self, class: ClassId, at: Int, offset:
   }
 
   @pointers_are_where_parts_begin(class, part.offset + offset)
-  @pointers_are_where_parts_begin(part.class, offset)
   @layouts.part_has_its_body(class, at)
   if 0 <= offset < owner.body.size {
     if owner.parts.find_where(inner => inner.offset == offset) is some(n) {
@@ -64,7 +61,6 @@ proof fn Tables.pointers_are_where_parts_begin(self, class: ClassId, offset: Int
   claim @has_pointer_at(class, offset) == object.parts.any(part => part.offset == offset)
 
   @tables_are_of(class)
-  unfold are_tables_of(@of(class), object, @layouts)
 }
 
 // The table at `n` in `all` belongs to one of the first `count` classes.
@@ -74,13 +70,7 @@ proof fn Tables.a_table_is_among_its_objects(self, n: Int, count: Int) {
 
   claim n < @all.size and @layouts.has(@all[n].object) and @of(@all[n].object).has(@all[n])
 
-  if n < @starts[count - 1] {
-    @a_table_is_among_its_objects(n, count - 1)
-  } else {
-    class = @layouts.classes[count - 1].parts[0].class
-    @tables_are_of(class)
-    prove @of(class)[n - @starts[count - 1]] == @all[n]
-  }
+  if n < @starts[count - 1] { @a_table_is_among_its_objects(n, count - 1) }
 }
 
 internal proof fn Tables.a_downcast_is_from_the_body(self, downcast: Downcast) {
@@ -180,7 +170,6 @@ proof fn Tables.a_downcast_counts_back_to_its_heir(self, base: Table, downcast: 
   tables = @of(base.object)
   @a_table_is_among_its_objects(base.number - 1, @layouts.classes.size)
   @a_downcast_is_from_the_body(downcast)
-  @tables_are_of(base.object)
   unfold are_tables_of(tables, object, @layouts)
   if object.parts.find_where(part => part.class == downcast.to and part.offset == offset)
         is some(at)
