@@ -34,7 +34,7 @@
 - A refusal names one path to each competing part. Where several lead to one shared base, it's the first in declaration order.
 - A refused cast to a base names paths from the class that's cast. Any other names them from the whole object's class.
 - An id, Upcast, FieldAccess or Call from another Hierarchy is the caller's bug. It panics, or means something else.
-- `tables = classes.tables` is a snapshot. Using it to build a class that's added afterward panics.
+- `tables = classes.tables` is a snapshot. Using it to build a class that's added afterward panics. A downcast to such a class is a bad address.
 - Shared bases are constructed first: the parents are walked depth first in declared order, and each shared base is taken the first time that all its own parents have been walked. The class itself comes last. Directly before each of these come its unshared parents in declared order, each preceded likewise by its own.
 - At a step, that step's part and the parts that it inherits from are live, and behave as a whole object of that part's class would, at their real addresses. Any other part is a bad address, and a table pointer that no live part uses holds zero. The last step is the finished object.
 - Beginning an object zeroes it, and is refused just when building it would be. Moving back from the first step ends it, with all its table pointers zero.

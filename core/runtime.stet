@@ -366,7 +366,9 @@ inline fn Tables.has_heir(self, base: Table, downcast: Downcast) -> Bool {
   @all.get(base.number - 1 - downcast.tables_back) is some(heir)
     and heir.object == base.object
     and heir.offset == base.offset - downcast.offset
-    and heir.classes.get(@layouts.classes[downcast.to].depth) == downcast.to
+    // It may be newer than these tables.
+    and @layouts.classes.get(Int(downcast.to)) is some(layout)
+    and heir.classes.get(layout.depth) == downcast.to
 }
 
 // Given the address of a part, returns that of one of its fields.

@@ -147,3 +147,10 @@ test "a downcast reaches an heir only while that's live" {
     }
   }
 }
+
+test "tables that were taken before the heir was added find no such heir" {
+  var classes = widgets()
+  (tables, label) = (classes.tables, objects(classes, "Label"))
+  _ = classes.add(parse(classes, "Link: Label"))
+  expect tables.downcast(label, 16, downcast(classes, "Named", "Link")) fails :not_a_part(16)
+}
