@@ -32,8 +32,8 @@
 - An object can be up to 2^31 - 1 bytes with 4-byte pointers, and 2^56 with 8-byte ones.
 - Alignment is counted from the buffer's start, so a slice of a buffer has to begin at a multiple of the pointer size, or its objects are refused as misaligned.
 - A refusal names one path to each competing part. Where several lead to one shared base, it's the first in declaration order.
-- A refused cast to a base names paths from the class that's cast. Any other names them from the whole object's class.
-- An id, Upcast, FieldAccess or Call from another Hierarchy is the caller's bug. It panics, or means something else.
+- A refused cast to a base names paths from the class that's cast, and a refused downcast from the heir. Any other names them from the whole object's class.
+- An id, Upcast, Downcast, FieldAccess or Call from another Hierarchy is the caller's bug. It panics, or means something else.
 - `tables = classes.tables` is a snapshot. Using it to build a class that's added afterward panics. A downcast to such a class is a bad address.
 - Shared bases are constructed first: the parents are walked depth first in declared order, and each shared base is taken the first time that all its own parents have been walked. The class itself comes last. Directly before each of these come its unshared parents in declared order, each preceded likewise by its own.
 - At a step, that step's part and the parts that it inherits from are live, and behave as a whole object of that part's class would, at their real addresses. Any other part is a bad address, and a table pointer that no live part uses holds zero. The last step is the finished object.
@@ -43,5 +43,5 @@
 - Any part of a finished object leads to the whole object, so that it can be destroyed. A part of a half-built or ended object is refused as a bad address, and so is one whose object has had any of its table pointers overwritten.
 - Half-built tables are numbered from 2^31, in the order that they're asked for, so asking never changes a later class's table numbers. Running out of numbers of either kind panics, though that takes hundreds of gigabytes of tables.
 - A half-built table's `object_size` is that of its part's body, without the shared bases. A live part is still a bad address unless all of the object that's being built is inside the buffer.
-- A downcast is refused where the upcast from the heir to the base is, with the same reason and paths. Otherwise it's refused, with the path named, just if the base is a shared base of the heir or is inside one. An heir that's itself shared, or has other shared bases, is fine.
-- Following a downcast is a bad address where an upcast from the base would be. It's also one, as `not_a_part` with the address that was given, if that part doesn't belong to an heir of the class, or the heir isn't live. It never goes across, and its time doesn't depend on how many parts the object has.
+- A downcast is only refused for a shared base that lies on its path. An heir that's itself shared, or has other shared bases, is fine.
+- If a downcast's part doesn't belong to an heir of the class, or the heir isn't live, it fails as `not_a_part` with the address that was given.

@@ -37,18 +37,20 @@ demo/main.stet adds fields and prints the tables. Build it with `stet build demo
 | `add(class)`, `find(name)` | A class's id. Parents come first. |
 | `layout(class)` | Its size and alignment, and the offsets of its fields and parts. A *part* is one copy of a class inside an object. |
 | `upcast(from, to)` | An `Upcast`: add the table's `shared_offsets[shared_slot]` if there's such a slot, and then `offset`. |
+| `downcast(from, to)` | A `Downcast`, from a base to its heir: subtract `offset`. |
 | `field(class, name)` | A `FieldAccess`: an upcast, and then an offset. |
 | `call(class, name)` | A `Call`: an upcast, and then a slot in that part's table, which has the method and the adjustment for its address. |
 | `method(id)`, `describe(class)` | A method's class and name, and a readable listing of an object and its tables. |
 | `add_steps(class)`, `describe_steps(class)` | Makes a class's construction steps, and then a readable listing of them. |
 
-An Upcast, FieldAccess or Call works on any object that has such a part, even one whose class is added later, so a compiler can emit it as code.
+An Upcast, Downcast, FieldAccess or Call works on any object that has such a part, even one whose class is added later, so a compiler can emit it as code.
 
 | At run time, on `hierarchy.tables` | Does |
 |-|-|
 | `of(class)` | Lists a class's tables. |
 | `build(edit memory, at, class)`, `append(edit memory, class)` | Builds an object with zeroed fields. |
 | `upcast`, `field`, `dispatch` | Follows an Upcast, FieldAccess or Call from a part's address. |
+| `downcast(memory, at, downcast)` | Follows a Downcast, and checks that the part belongs to such an heir. |
 | `cast(memory, at, from, to)` | Casts up, down or across, like `dynamic_cast`. It gives none if the object has no such part. |
 | `table_at(memory, at, class)` | Gives a part's table, which says what the whole object is and where it starts. |
 | `steps(class)`, `numbered(number)` | Lists a class's construction steps, and gives a table by its number. |
@@ -57,6 +59,21 @@ An Upcast, FieldAccess or Call works on any object that has such a part, even on
 | `finished_object(memory, at, class)` | Gives the class and address of the finished object that a part is in, to destroy it. |
 
 An address that isn't a part of the expected class fails with `BadAddress`. But an aligned word that holds a suitable table's number can't be told from an object, even if it's a field, or is left from an object that was partly overwritten.
+
+## A downcast, or the general cast?
+Use a downcast, like `static_cast`, when you already know the heir's class, as in a visitor or a list that holds only one kind. With the classes above:
+
+```stet
+to_bat = classes.downcast(flyer, bat)
+Console.print("subtract {to_bat.offset}")  // subtract 8
+Console.print("{tables.downcast(memory, 8, to_bat)}")  // 0
+```
+Emitted code may just subtract. `tables.downcast` checks too, in a time that doesn't depend on the object's parts. It fails with `BadAddress` where an upcast from the base would, and if the part doesn't belong to an heir of that class, even if the object has one elsewhere. In a half-built object, the heir has to be live.
+
+Use `cast`, which searches the object's parts:
+- To find out whether the object has such a part, or to go across to it.
+- From a shared base of the heir, or from a base inside one, as from Animal to Mammal. That distance differs from one kind of object to another, so `downcast` refuses it as `through_shared_base`, and names the path.
+- From a base that the heir has several copies of. `downcast` is refused wherever the opposite upcast is, with the same reason and paths.
 
 ## Constructors and destructors
 A base's constructor mustn't call a child's override before the child's fields are set. So a class has a *step* for each part, with tables of its own. Shared bases come first, and every part comes after those that it inherits from. With the four classes above:
@@ -106,7 +123,7 @@ Every part begins with a table pointer, which holds its table's number, little-e
 These are g++'s offsets for classes that each have a virtual method and at least a byte of fields. The tables are in this package's own form. Unlike C++, it refuses a class that inherits the same base both shared and unshared, so a shared base really does appear once.
 
 ## Speed
-In bench/main.stet, 100,000 classes are laid out in under a second. On a buffer of mixed objects, an upcast takes about 6 ns, a call 7 to 13 ns and a `cast` 16 ns.
+In bench/main.stet, 100,000 classes are laid out in under a second. On a buffer of mixed objects, an upcast takes about 6 ns, a call 7 to 13 ns and a `cast` 16 ns. A checked downcast takes about 8 ns, whether the heir has 2 parents or 100,000.
 
 A class keeps a record and at most one table for each of its parts. Each table has an offset for every shared base of its part, and a slot for every method name that the part or its primary parents declare. So a class's cost can grow as the square of its parts, and two shapes are expensive:
 - Each unshared diamond doubles an object's parts.
@@ -121,10 +138,12 @@ A move reads and writes just the pointers of the parts that are live at either o
 `Options.max_parts` limits the parts of one object, which stops the doubling. It isn't a limit on memory or time. With a `max_parts` of n, one class can still have n tables with n(n - 1)/2 shared offsets among them, at 8 bytes each, and a refusal can name up to n paths of up to n names. If you don't trust the classes, also limit how many there are, how many fields and methods each has, and how long their names are.
 
 ## What's proved, and what's tested
-These are proved for every Hierarchy, of the calls that return. The claims are in core/proved.stet and core/proved_steps.stet, and on the functions that they name.
+These are proved for every Hierarchy, of the calls that return. The claims are in core/proved.stet, core/proved_downcasts.stet and core/proved_steps.stet, and on the functions that they name.
 - **A shared base appears once.** If any part's class has a shared parent, the object has exactly one copy of it. Where there would also be an unshared copy, `add` checks for that on every call and refuses the class.
 - **A cast to a base and back gives the original address.** That's so from any part of any object that `build` or `append` made, whatever its fields hold, whether it goes to the base by `cast` or by `upcast`, and even if the upcast was compiled before the object's class was added. The one exception is the way back from a shared base that several copies of the class lead to, which is always refused.
 - **An ambiguous cast is refused.** `upcast` succeeds just when the base has one copy. If it has several, the refusal has a path to each, and each step of a path is to a declared parent.
+- **A downcast undoes its upcast, and never goes across.** It has the opposite upcast's offset or its refusal, and is otherwise refused just if that goes through a shared base. From any part of any object that `build` or `append` made, following it gives the heir that the part belongs to, and is a bad address if there's none, even if it was compiled before the object's class was added. In a half-built object it reaches only live parts, and answers as in a whole object of the step's class.
+- Whatever the bytes hold, following a downcast fails as `table_at` does wherever that fails, gives only an heir whose body is inside the buffer, and takes a bounded number of steps. Asking for one and following it change nothing, since both calls only read their arguments.
 - **Nothing overlaps.** Every field has its declared size. Fields and table pointers are aligned, inside their object, and clear of each other.
 - `build` and `append` write table pointers and zeros, and leave the buffer's other bytes alone. `build` is refused just when the object wouldn't fit or be aligned, and then writes nothing.
 - Whatever the bytes hold, `table_at` only accepts an address that's aligned for a pointer. The table that it returns is for the class that was asked for, and its whole object is inside the buffer. For a half-built table, that's the object that's being built. `upcast` and `cast` give a part of the right class in that object, and `field` gives one of its fields, of the right name and size.
@@ -135,7 +154,7 @@ These are proved for every Hierarchy, of the calls that return. The claims are i
 - `finished_object` finds a finished object from any of its parts, and refuses every part of a half-built or ended one.
 - `add_steps` changes no layout, table or earlier step, and a second call changes nothing. Adding a class changes no step.
 
-Only tested: that a call runs the right override on the right part, and so on a live one, that the steps are in the exact order that NOTES.md gives, that a move is refused when you name another step than the object's, that a name means the most derived field or method, that competing overrides and ambiguous names are refused, that a path is the first in declaration order, and that `add` accepts every valid class and gives it all of its unshared parts. The indexes into a table's `shared_offsets` and `slots` are checked at run time, and that no bytes make those checks fail is only tested.
-- Every cast, call and field is compared with a plain model (tests/model.tests), on random hierarchies and on every choice of shared and unshared parents among four classes. That's done at every step too, and the model has its own order of steps.
-- About 17,000 sizes, offsets, casts and calls on finished objects are compared with g++, and so are the classes refused for competing overrides. That's skipped where there's no g++.
+Only tested: that a call runs the right override on the right part, and so on a live one, that the steps are in the exact order that NOTES.md gives, that a move is refused when you name another step than the object's, that a name means the most derived field or method, that competing overrides and ambiguous names are refused, that a path is the first in declaration order, which path a downcast through a shared base names, and that `add` accepts every valid class and gives it all of its unshared parts. The indexes into a table's `shared_offsets` and `slots` are checked at run time, and that no bytes make those checks fail is only tested.
+- Every cast, downcast, call and field is compared with a plain model (tests/model.tests), on random hierarchies and on every choice of shared and unshared parents among four classes. That's done at every step too, and the model has its own order of steps.
+- About 21,000 sizes, offsets, casts, downcasts and calls on finished objects are compared with g++, and so are the classes refused for competing overrides. That's skipped where there's no g++.
 - Damaged buffers and very large hierarchies have tests of their own.
