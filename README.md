@@ -143,7 +143,7 @@ These are proved for every Hierarchy, of the calls that return. The claims are i
 - **A cast to a base and back gives the original address.** That's so from any part of any object that `build` or `append` made, whatever its fields hold, whether it goes to the base by `cast` or by `upcast`, and even if the upcast was compiled before the object's class was added. The one exception is the way back from a shared base that several copies of the class lead to, which is always refused.
 - **An ambiguous cast is refused.** `upcast` succeeds just when the base has one copy. If it has several, the refusal has a path to each, and each step of a path is to a declared parent.
 - **A downcast undoes its upcast, and never goes across.** It has the opposite upcast's offset or its refusal, and is otherwise refused just if that goes through a shared base. From any part of any object that `build` or `append` made, following it gives the heir that the part belongs to, and is a bad address if there's none, even if it was compiled before the object's class was added. In a half-built object it reaches only live parts, and answers as in a whole object of the step's class.
-- Whatever the bytes hold, following a downcast fails as `table_at` does wherever that fails, gives only an heir whose body is inside the buffer, and takes a bounded number of steps. Asking for one and following it change nothing, since both calls only read their arguments.
+- Whatever the bytes hold, following a downcast fails as `table_at` does wherever that fails, and gives only an heir whose body is inside the buffer. Asking for one and following it change nothing, since both calls only read their arguments.
 - **Nothing overlaps.** Every field has its declared size. Fields and table pointers are aligned, inside their object, and clear of each other.
 - `build` and `append` write table pointers and zeros, and leave the buffer's other bytes alone. `build` is refused just when the object wouldn't fit or be aligned, and then writes nothing.
 - Whatever the bytes hold, `table_at` only accepts an address that's aligned for a pointer. The table that it returns is for the class that was asked for, and its whole object is inside the buffer. For a half-built table, that's the object that's being built. `upcast` and `cast` give a part of the right class in that object, and `field` gives one of its fields, of the right name and size.
@@ -154,7 +154,7 @@ These are proved for every Hierarchy, of the calls that return. The claims are i
 - `finished_object` finds a finished object from any of its parts, and refuses every part of a half-built or ended one.
 - `add_steps` changes no layout, table or earlier step, and a second call changes nothing. Adding a class changes no step.
 
-Only tested: that a call runs the right override on the right part, and so on a live one, that the steps are in the exact order that NOTES.md gives, that a move is refused when you name another step than the object's, that a name means the most derived field or method, that competing overrides and ambiguous names are refused, that a path is the first in declaration order, which path a downcast through a shared base names, and that `add` accepts every valid class and gives it all of its unshared parts. The indexes into a table's `shared_offsets` and `slots` are checked at run time, and that no bytes make those checks fail is only tested.
+Only tested: that a call runs the right override on the right part, and so on a live one, that the steps are in the exact order that NOTES.md gives, that a move is refused when you name another step than the object's, that a name means the most derived field or method, that competing overrides and ambiguous names are refused, that a path is the first in declaration order, which path a downcast through a shared base names, that a downcast's time doesn't grow with the object, and that `add` accepts every valid class and gives it all of its unshared parts. The indexes into a table's `shared_offsets` and `slots` are checked at run time, and that no bytes make those checks fail is only tested.
 - Every cast, downcast, call and field is compared with a plain model (tests/model.tests), on random hierarchies and on every choice of shared and unshared parents among four classes. That's done at every step too, and the model has its own order of steps.
 - About 21,000 sizes, offsets, casts, downcasts and calls on finished objects are compared with g++, and so are the classes refused for competing overrides. That's skipped where there's no g++.
 - Damaged buffers and very large hierarchies have tests of their own.

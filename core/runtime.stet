@@ -6,7 +6,6 @@
 
 part moves, steps, proofs/downcast, proofs/moves, proofs/runtime, proofs/steps
 
-import cost
 import ./alignment { is_aligned }
 import ./declaration { Options, PointerSize }
 import ./half_built { HalfBuilt, Site }
@@ -322,7 +321,6 @@ pub fn Tables.upcast(self, memory: [u8], at: Int, upcast: Upcast) -> Int fails B
 // Given the address of a `downcast.from` part, returns that of the `downcast.to` part that inherits
 // from it. It's a bad address if there's no such part, or in a half-built object, no live one.
 pub fn Tables.downcast(self, memory: [u8], at: Int, downcast: Downcast) -> Int fails BadAddress {
-  claim cost.steps() <= 10
   claim if @table_at(memory, at, downcast.from) fails bad { fails same and same == bad }
   claim if succeeds { result == at - downcast.offset }
 

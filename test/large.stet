@@ -159,11 +159,15 @@ fn stacked_diamonds() {
 
   // Every second Root belongs to an L0, and the others only lie beside one.
   to_left = classes.downcast(root, classes.find("L0") else panic("it was added above"))
+  began = Clock.monotonic()
   for copy_number in 0..1 << 16 {
     at = 8 * copy_number
     left = some(classes.tables.downcast(memory, at, to_left)) catch _ { none }
     check(left == if copy_number % 2 == 0 { some(at) } else { none }, "a downcast in a diamond")
   }
+
+  // They take about a millisecond, unless each one visits the object's parts.
+  check(Clock.monotonic() - began < 1s, "the time to follow downcasts")
 
   construct_and_destroy(edit classes, top)
   _ = classes.call(top, "f") catch e {
