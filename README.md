@@ -138,23 +138,48 @@ A move reads and writes just the pointers of the parts that are live at either o
 `Options.max_parts` limits the parts of one object, which stops the doubling. It isn't a limit on memory or time. With a `max_parts` of n, one class can still have n tables with n(n - 1)/2 shared offsets among them, at 8 bytes each, and a refusal can name up to n paths of up to n names. If you don't trust the classes, also limit how many there are, how many fields and methods each has, and how long their names are.
 
 ## What's proved, and what's tested
-These are proved for every Hierarchy, of the calls that return. The claims are in core/proved.stet, core/proved_downcasts.stet and core/proved_steps.stet, and on the functions that they name.
-- **A shared base appears once.** If any part's class has a shared parent, the object has exactly one copy of it. Where there would also be an unshared copy, `add` checks for that on every call and refuses the class.
-- **A cast to a base and back gives the original address.** That's so from any part of any object that `build` or `append` made, whatever its fields hold, whether it goes to the base by `cast` or by `upcast`, and even if the upcast was compiled before the object's class was added. The one exception is the way back from a shared base that several copies of the class lead to, which is always refused.
-- **An ambiguous cast is refused.** `upcast` succeeds just when the base has one copy. If it has several, the refusal has a path to each, and each step of a path is to a declared parent.
-- **A downcast undoes its upcast, and never goes across.** It has the opposite upcast's offset or its refusal, and is otherwise refused just if that goes through a shared base. From any part of any object that `build` or `append` made, following it gives the heir that the part belongs to, and is a bad address if there's none, even if it was compiled before the object's class was added. In a half-built object it reaches only live parts, and answers as in a whole object of the step's class.
-- Whatever the bytes hold, following a downcast fails as `table_at` does wherever that fails, and gives only an heir whose body is inside the buffer. Asking for one and following it change nothing, since both calls only read their arguments.
-- **Nothing overlaps.** Every field has its declared size. Fields and table pointers are aligned, inside their object, and clear of each other.
-- `build` and `append` write table pointers and zeros, and leave the buffer's other bytes alone. `build` is refused just when the object wouldn't fit or be aligned, and then writes nothing.
-- Whatever the bytes hold, `table_at` only accepts an address that's aligned for a pointer. The table that it returns is for the class that was asked for, and its whole object is inside the buffer. For a half-built table, that's the object that's being built. `upcast` and `cast` give a part of the right class in that object, and `field` gives one of its fields, of the right name and size.
-- No object has more than `max_parts` parts. Adding a class changes no earlier layout or table, so objects that were already built stay valid. A refused class changes nothing.
-- **Every part has exactly one step,** after those of all the parts that it inherits from. The last step is the finished object.
-- **Only live parts are reached.** At a step, a part's address is accepted just if the part is live. Upcasts, casts and field accesses lead only to live parts, even if they were compiled earlier. Each upcast and cast has the answer or the refusal that it has in a whole object of the step's class, at the real address, so a cast to a base and back behaves as it does there.
-- **A move changes no field, and no byte outside the object.** From the step that an object is at, it reaches the next or the one before, and back from the first it leaves every table pointer zero. It's accepted only if the object is inside the buffer and the live pointers hold that step's tables, and a refused one changes nothing. `begin` is refused just when `build` is, and otherwise leaves only zeros and the first step's pointers in the object.
-- `finished_object` finds a finished object from any of its parts, and refuses every part of a half-built or ended one.
-- `add_steps` changes no layout, table or earlier step, and a second call changes nothing. Adding a class changes no step.
+The rules below are proved for every Hierarchy. Their claims are in core/proved.stet, core/proved_downcasts.stet and core/proved_steps.stet, and on the functions that those name. The proofs have three limits:
+- They say what a call answers, and not that it never panics.
+- They cover an Upcast, Downcast or FieldAccess that was compiled before the object's class was added, but not one that names a class that's newer than the `tables` you use.
+- They don't cover method calls. `call` and `dispatch` are only tested.
 
-Only tested: that a call runs the right override on the right part, and so on a live one, that the steps are in the exact order that NOTES.md gives, that a move is refused when you name another step than the object's, that a name means the most derived field or method, that competing overrides and ambiguous names are refused, that a path is the first in declaration order, which path a downcast through a shared base names, that a downcast's time doesn't grow with the object, and that `add` accepts every valid class and gives it all of its unshared parts. The indexes into a table's `shared_offsets` and `slots` are checked at run time, and that no bytes make those checks fail is only tested.
+Layouts:
+- **A shared base appears once.** If any class in an object has a shared parent, the object has exactly one copy of that parent. `add` checks every class for an unshared copy as well, and refuses one that has it.
+- **Nothing overlaps.** Every field has its declared size. Fields and table pointers are aligned, inside their object, and clear of each other.
+- No object has more than `max_parts` parts.
+- Adding a class changes no earlier layout, table or step, so objects that were already built stay valid. A refused class changes nothing.
+- `build` and `append` write table pointers and zeros, and leave the buffer's other bytes alone. `build` is refused just when the object wouldn't fit or be aligned, and then writes nothing.
+
+Casts, from any part of an object that `build` or `append` made, whatever its fields hold:
+- **A cast to a base and back gives the original address,** whether it goes to the base by `cast` or by `upcast`. There's one exception. If the base is shared, or inside a shared base, and the object has several copies of the class that you started from, the way back is refused.
+- **An ambiguous cast is refused.** An upcast compiles just when the class has one copy of the base. If it has several, the refusal has a path to each, which follows the declared parents.
+- **A downcast undoes its upcast, and never goes across.** It gives the heir that the part belongs to, and is a bad address if there's none. At compile time it's refused just when the opposite upcast is, with the same refusal, or when that goes through a shared base. Otherwise it has that upcast's offset.
+- Asking for a downcast or following one changes nothing, since both calls only read their arguments.
+
+Whatever the bytes hold:
+- `table_at` accepts only an address that's aligned for a pointer, and gives only a table for the class that you asked for. The whole object that the table describes is inside the buffer, even if it's half-built. That doesn't mean that an object was ever built there.
+- `upcast` and `cast` give a part of the right class in that object, and `field` gives one of its fields, of the right name and size.
+- A downcast fails wherever `table_at` does, and in the same way. The heir that it gives is inside the buffer.
+
+Constructors and destructors:
+- **Every part has exactly one step,** after those of all the parts that it inherits from. The last step is the finished object.
+- **Only live parts are reached.** At a step, a part's address is accepted just if the part is live, and upcasts, downcasts, casts and field accesses lead only to live parts. Each kind of cast answers or fails as it would in a whole object of the step's class, but with the real addresses.
+- **A move changes no field, and no byte outside the object.** It takes an object from its step to the next or the one before. Moving back from the first leaves every table pointer zero.
+- A move is accepted only if the object is inside the buffer, and the pointers of the step that you name hold that step's tables. A refused move changes nothing.
+- `begin` is refused just when `build` is. Otherwise it leaves only zeros and the first step's pointers in the object.
+- `finished_object` finds a finished object from any of its parts, and refuses every part of a half-built or ended one.
+- `add_steps` changes no layout, table or earlier step, and a second call changes nothing.
+
+These are only tested:
+- A call runs the right override, on the right part. That part is live, and is inside the buffer whatever the bytes hold.
+- A name means the most derived field or method. Competing overrides and ambiguous names are refused.
+- `add` accepts every valid class, and gives it all of its unshared parts.
+- The steps are in the exact order that NOTES.md gives, and a move is refused if you name the wrong step.
+- Each path in a refusal is the first in declaration order, and a downcast through a shared base names the right one.
+- A downcast's time doesn't grow with the object.
+- Damaged bytes never cause a panic.
+
+The tests work like this:
 - Every cast, downcast, call and field is compared with a plain model (tests/model.tests), on random hierarchies and on every choice of shared and unshared parents among four classes. That's done at every step too, and the model has its own order of steps.
 - About 21,000 sizes, offsets, casts, downcasts and calls on finished objects are compared with g++, and so are the classes refused for competing overrides. That's skipped where there's no g++.
 - Damaged buffers and very large hierarchies have tests of their own.
