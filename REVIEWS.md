@@ -31,3 +31,27 @@ _ = tables.downcast(memory, 0, classes.downcast(label, button))
 3. **A third shape is expensive,** where README.md names two. Take a chain in which each class has the one before as an unshared parent, and a new empty interface as a shared one. Adding 1,000 takes 1 s, 2,000 take 8 s and 3,000 take 29 s, against 0.2 s if the interfaces are unshared. The memory is 1.2 GB against 0.9 GB. A plain chain of 2,000 over a base with 2,000 shared interfaces takes 25 s. No real program is that deep, so I don't count it as a bug, but it matters if the classes aren't trusted.
 
 The refusal of a downcast through a shared base, which is NOTES.md's open question, looks right to me. So does that of the cast back from a shared base that two copies of a class lead to. Both name their paths.
+
+## 2027-01-07, at 50d2672
+No new bug. This review looked where the one above didn't, and the code hasn't changed since.
+
+### What I tried
+- 4,000 random hierarchies against a new model, written in Python, with both pointer sizes, empty classes and fields of size 0. Objects were away from address 0 in buffers of 255s, and went forward and back through their steps at random. Some Hierarchies were copied midway, and both copies grew. All of about 3 million answers agree, including:
+  - The paths of 150,000 refusals, at compile time and at run time.
+  - The pointers, fields, shared offsets and methods in 24,000 listings from `describe` and `describe_steps`.
+  - 540,000 moves with the wrong address, class or step, which are all refused.
+- The sizes, alignments and offsets of 7,200 classes whose fields are aligned to as much as 64, against g++. They agree.
+- An object that's constructed inside another's field. Casts stay in their own object, and destroying the outer one leaves the inner one whole.
+- The package built as JavaScript and as WebAssembly. On 300 hierarchies, with extreme addresses and an object of over 2^55 bytes, both print just what a native build does. `stet release` passes too.
+- Times, none of which grows faster than README.md says. A class with 200,000 parents and as many shared bases is added in 0.2 s, and 100,000 refused classes take as long. Adding 100,000 classes, with steps and an object for each, takes 2.6 s and 1.3 GB. Stacked shared diamonds cost the cube, like README.md's shared chain: 400 take 3 s, and the last one's steps take 4 s.
+
+### Still open: the panic above reaches more calls
+`table_at`, `field`, `dispatch` and `finished_object` panic in the same way, when they're given a class that's newer than the tables and the address holds an older object. In the case above, `tables.table_at(memory, 0, label)` stops with "The index is out of range", where README.md promises a `BadAddress`.
+
+### For the owner to decide
+These follow the three above.
+
+4. **README.md's advice on untrusted classes leaves out the sizes of fields.** With `max_parts: 4`, a class whose only field has size 2^50 is accepted, and `append` then ends the program with "The program ran out of memory". So does a field of size 0 and alignment 2^50. A caller can test `layout(class).size` first. Should README.md say so?
+5. **Half-built tables' numbers depend on the order of the `add_steps` calls,** as NOTES.md says. Let Label have the parents Shape and Named, and Other have Named and Shape. Take two copies of that Hierarchy, and ask one for Label's steps first, and the other for Other's. A Label that's begun by the first is a Shape at step 0, but the second accepts the same bytes as a Named. README.md says to ask only for the classes that you construct, so a compiler that makes its tables separately for each source file could meet this. Should it say that a whole program needs one set of tables?
+6. **Copying a whole base's bytes over a part leads to item 2.** Copy the 16 bytes of a Shape over a Label's Shape, as a compiler might for an assignment. That replaces the table pointer too. A call on the Label's Named then still runs Label's override, on what's now a Shape. README.md doesn't say that an assignment has to copy field by field.
+7. **`tables.numbered(0)` panics** with "The result doesn't fit its integer type". Zero is what a pointer holds when no live part uses it, so a debugger that looks up each pointer of a half-built object will meet it. README.md doesn't say which numbers are allowed.
