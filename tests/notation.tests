@@ -35,6 +35,10 @@ pub fn robots() -> Hierarchy {
   hierarchy(["Hub", "Arm: *Hub", "Left: Arm", "Right: Arm", "Robot: Left Right"])
 }
 
+pub fn labels(options: Options = Options {}) -> Hierarchy {
+  hierarchy(["Shape | x=8 y=8 draw", "Named | name=8 show", "Label: Shape Named | text=8"], options)
+}
+
 pub fn parse(classes: Hierarchy, declaration: Str) -> Class {
   (head, members) = declaration.cut('|')
   (name, parents) = head.cut(':')
