@@ -121,6 +121,7 @@ internal fn upcast_to_part(layouts: Layouts, from: ClassId, at: u32) -> Upcast {
     else return Upcast { from, to: part.class, shared_slot: none, offset: part.offset }
 
   // A shared base moves from one kind of object to another, but its body moves as a whole.
+  proof layouts.part_is_in_its_shared_base(from, at)
   found = layout.shared_bases[base]
   offset = part.offset - layout.parts[found.part].offset
   Upcast { from, to: part.class, shared_slot: found.slot, offset }

@@ -81,6 +81,7 @@ pub fn Tables.move_back(self, edit memory: [u8], at: Int, class: ClassId, step: 
 // back from its last step.
 pub fn Tables.finished_object(self, memory: [u8], at: Int, class: ClassId) -> Object
     fails BadAddress {
+  claim never panics
   claim if succeeds {
     @table_named(memory, at, class) is some(table)
       and result.class == table.object
@@ -100,6 +101,7 @@ pub fn Tables.finished_object(self, memory: [u8], at: Int, class: ClassId) -> Ob
 
   // The first destructor runs before any move, so a leftover pointer has to be caught here.
   start = at - found.offset
+  proof @pointers_fit(found.object)
   for table in @of(found.object) {
     if @load_pointer(memory, start + table.offset) != table.number { fail :wrong_step(at) }
   }

@@ -6,8 +6,9 @@ import ./alignment { is_aligned }
 import ./half_built { Site }
 import ./hierarchy { Hierarchy }
 import ./layout { ClassId, lists }
+import ./lookup { FieldAccess, Upcast }
 import ./refusal { Refusal }
-import ./runtime { BadAddress, position_of_base }
+import ./runtime { BadAddress, Tables, position_of_base }
 
 // If any part's class has a shared parent, the object has exactly one copy of that parent.
 pub proof fn a_shared_base_appears_once(classes: Hierarchy, class: ClassId, at: Int) {
@@ -256,4 +257,34 @@ pub proof fn pointers_are_in_their_object_and_never_overlap(
     layouts.part_has_its_body(class, at)
     layouts.pointer_follows(class, at, later)
   }
+}
+
+// Whatever the bytes hold, following an upcast never panics, even if it was compiled after the
+// tables were taken.
+pub fn an_upcast_never_panics(
+  tables: Tables,
+  later: Hierarchy,
+  memory: [u8],
+  at: Int,
+  upcast: Upcast,
+) -> Int {
+  proved require later.tables.extends(tables) and upcast.is_for(later.tables.layouts)
+  claim never panics
+
+  tables.upcast(memory, at, upcast)
+}
+
+// Nor does following a field access.
+pub fn an_access_never_panics(
+  tables: Tables,
+  later: Hierarchy,
+  memory: [u8],
+  at: Int,
+  access: FieldAccess,
+  name: Str,
+) -> Int {
+  proved require later.tables.extends(tables) and access.is_for(later.tables.layouts, name)
+  claim never panics
+
+  tables.field(memory, at, access)
 }

@@ -253,6 +253,7 @@ pub inline fn Tables.table_at(self, memory: [u8], at: Int, class: ClassId) -> re
     fails BadAddress {
   from self
 
+  claim never panics
   claim if succeeds {
     result.classes.has(class) and 0 <= at - result.offset <= memory.size - result.object_size
   }
@@ -321,6 +322,7 @@ pub fn Tables.upcast(self, memory: [u8], at: Int, upcast: Upcast) -> Int fails B
 // Given the address of a `downcast.from` part, returns that of the `downcast.to` part that inherits
 // from it. It's a bad address if there's no such part, or in a half-built object, no live one.
 pub fn Tables.downcast(self, memory: [u8], at: Int, downcast: Downcast) -> Int fails BadAddress {
+  claim never panics
   claim if @table_at(memory, at, downcast.from) fails bad { fails same and same == bad }
   claim if succeeds { result == at - downcast.offset }
 
@@ -391,6 +393,7 @@ pub fn Tables.dispatch(self, memory: [u8], at: Int, call: Call) -> Target fails 
 // object, only the live parts count.
 pub fn Tables.cast(self, memory: [u8], at: Int, from: ClassId, to: ClassId) -> Int?
     fails BadAddress | Refusal {
+  claim never panics
   claim if succeeds and @table_named(memory, at, from) is some(table) {
     object = @layouts.classes[table.object]
     match result {
