@@ -58,7 +58,7 @@ An Upcast, Downcast, FieldAccess or Call works on any object that has such a par
 | `move_forward(edit memory, at, class, step)`, `move_back(…)` | Moves an object from the step that it's at. Back from step 0 ends it. |
 | `finished_object(memory, at, class)` | Gives the class and address of the finished object that a part is in, to destroy it. |
 
-An address that isn't a part of the expected class fails with `BadAddress`. But an aligned word that holds a suitable table's number can't be told from an object, even if it's a field, or is left from an object that was partly overwritten.
+An address that isn't a part of the expected class fails with `BadAddress`, even if that class was added after you took the `tables`. But an aligned word that holds a suitable table's number can't be told from an object, even if it's a field, or is left from an object that was partly overwritten.
 
 ## A downcast, or the general cast?
 Use a downcast, like `static_cast`, when you already know the heir's class, as in a visitor or a list that holds only one kind. With the classes above:
@@ -139,8 +139,8 @@ A move reads and writes just the pointers of the parts that are live at either o
 
 ## What's proved, and what's tested
 The rules below are proved for every Hierarchy. Their claims are in core/proved.stet, core/proved_downcasts.stet and core/proved_steps.stet, and on the functions that those name. The proofs have three limits:
-- They say what a call answers, and not that it never panics.
-- They cover an Upcast, Downcast or FieldAccess that was compiled before the object's class was added, but not one that names a class that's newer than the `tables` you use.
+- Most say what a call answers, and not that it never panics. Those that rule out panics say so.
+- They cover an Upcast, Downcast or FieldAccess that was compiled before the object's class was added, but only the rule against panics covers one that names a class that's newer than the `tables` you use.
 - They don't cover method calls. `call` and `dispatch` are only tested.
 
 Layouts:
@@ -157,6 +157,7 @@ Casts, from any part of an object that `build` or `append` made, whatever its fi
 - Asking for a downcast or following one changes nothing, since both calls only read their arguments.
 
 Whatever the bytes hold:
+- **No cast or field access panics,** however old the tables are. That's `upcast`, `downcast`, `cast` and `field`, and also `table_at` and `finished_object`.
 - `table_at` accepts only an address that's aligned for a pointer, and gives only a table for the class that you asked for. The whole object that the table describes is inside the buffer, even if it's half-built. That doesn't mean that an object was ever built there.
 - `upcast` and `cast` give a part of the right class in that object, and `field` gives one of its fields, of the right name and size.
 - A downcast fails wherever `table_at` does, and in the same way. The heir that it gives is inside the buffer.
@@ -177,9 +178,9 @@ These are only tested:
 - The steps are in the exact order that NOTES.md gives, and a move is refused if you name the wrong step.
 - Each path in a refusal is the first in declaration order, and a downcast through a shared base names the right one.
 - A downcast's time doesn't grow with the object.
-- Damaged bytes never cause a panic.
+- Damaged bytes never make a call or a move panic, and old tables never make a call panic.
 
 The tests work like this:
 - Every cast, downcast, call and field is compared with a plain model (tests/model.tests), on random hierarchies and on every choice of shared and unshared parents among four classes. That's done at every step too, and the model has its own order of steps.
 - About 21,000 sizes, offsets, casts, downcasts and calls on finished objects are compared with g++, and so are the classes refused for competing overrides. That's skipped where there's no g++.
-- Damaged buffers and very large hierarchies have tests of their own.
+- Damaged buffers, old tables and very large hierarchies have tests of their own.

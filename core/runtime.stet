@@ -278,7 +278,7 @@ pub inline fn Tables.table_at(self, memory: [u8], at: Int, class: ClassId) -> re
   if at & (@layouts.options.pointer_size - 1) != 0 { fail :misaligned(at) }
   if 1 <= pointer <= @all.size {
     table = @all[Int(pointer) - 1]
-    if table.classes.get(@layouts.classes[class].depth) != class { fail :not_a_part(at) }
+    if not @is_listed(table, class) { fail :not_a_part(at) }
     if not 0 <= at - table.offset <= memory.size - table.object_size { fail :out_of_bounds(at) }
     return table
   }
@@ -288,13 +288,18 @@ pub inline fn Tables.table_at(self, memory: [u8], at: Int, class: ClassId) -> re
   }
 
   found = @half_built[Int(pointer) - first_half_built]
-  if found.table.classes.get(@layouts.classes[class].depth) != class { fail :not_a_part(at) }
+  if not @is_listed(found.table, class) { fail :not_a_part(at) }
 
   // The live parts can be anywhere in the object that's being built, so all of that has to fit.
   if not 0 <= at - found.offset <= memory.size - found.whole_size { fail :out_of_bounds(at) }
   prove found.is_made_from(@all[found.original - 1], @layouts)
   proof @layouts.part_has_its_body(found.site.whole, found.site.part)
   found.table
+}
+
+// Whether a part of a class begins at a table's pointer. The class may be newer than these tables.
+inline fn Tables.is_listed(self, table: Table, class: ClassId) -> Bool {
+  @layouts.classes.get(Int(class)) is some(layout) and table.classes.get(layout.depth) == class
 }
 
 // Given the address of an `upcast.from` part, returns that of its `upcast.to` part.
@@ -366,9 +371,7 @@ inline fn Tables.has_heir(self, base: Table, downcast: Downcast) -> Bool {
   @all.get(base.number - 1 - downcast.tables_back) is some(heir)
     and heir.object == base.object
     and heir.offset == base.offset - downcast.offset
-    // It may be newer than these tables.
-    and @layouts.classes.get(Int(downcast.to)) is some(layout)
-    and heir.classes.get(layout.depth) == downcast.to
+    and @is_listed(heir, downcast.to)
 }
 
 // Given the address of a part, returns that of one of its fields.
