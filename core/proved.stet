@@ -6,7 +6,8 @@ import ./alignment { is_aligned }
 import ./half_built { Site }
 import ./hierarchy { Hierarchy }
 import ./layout { ClassId, lists }
-import ./lookup { FieldAccess, Upcast }
+import ./lookup { Downcast, FieldAccess, Upcast }
+import ./method { Call }
 import ./refusal { Refusal }
 import ./runtime { BadAddress, Tables, position_of_base }
 
@@ -287,4 +288,37 @@ pub fn an_access_never_panics(
   claim never panics
 
   tables.field(memory, at, access)
+}
+
+// Whether the pointer-sized word at an address holds 2^30 or less, as most fields do.
+spec fn is_small(classes: Hierarchy, memory: [u8], at: Int) -> Bool {
+  if classes.tables.layouts.options.pointer_size == 8 {
+    memory.le64(at) is some(word) and word <= 1 << 30
+  } else {
+    memory.le32(at) is some(word) and word <= 1 << 30
+  }
+}
+
+// No operation takes a small number for a part of any class.
+pub proof fn a_small_number_never_passes_for_a_part(
+  classes: Hierarchy,
+  memory: [u8],
+  at: Int,
+  class: ClassId,
+  to: ClassId,
+  upcast: Upcast,
+  downcast: Downcast,
+  access: FieldAccess,
+  call: Call,
+) {
+  require is_small(classes, memory, at)
+
+  spec tables = classes.tables
+  claim if tables.table_at(memory, at, class) returns _ { false }
+  claim if tables.finished_object(memory, at, class) returns _ { false }
+  claim if tables.cast(memory, at, class, to) returns _ { false }
+  claim if tables.upcast(memory, at, upcast) returns _ { false }
+  claim if tables.downcast(memory, at, downcast) returns _ { false }
+  claim if tables.field(memory, at, access) returns _ { false }
+  claim if tables.dispatch(memory, at, call) returns _ { false }
 }

@@ -269,3 +269,25 @@ pub proof fn a_move_changes_no_field_and_nothing_outside(
     a_field_is_in_its_object_and_covers_no_pointer(classes, class, at, name, other)
   }
 }
+
+// Moves claim to succeed only if the object has all the pointers of the step that they start from,
+// so they never take a small number for a live part's pointer.
+pub proof fn no_move_accepts_a_small_number(
+  classes: Hierarchy,
+  memory: [u8],
+  start: Int,
+  class: ClassId,
+  step: Int,
+) {
+  spec tables = classes.tables
+
+  require 0 <= step < tables.steps_of(class).size
+
+  spec pointers = tables.steps_of(class)[step].pointers
+
+  require tables.has_all(memory, start, class, pointers)
+
+  claim every pointer in pointers { not is_small(classes, memory, start + pointer.offset) }
+
+  tables.a_step_is_sound(class, step)
+}

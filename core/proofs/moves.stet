@@ -64,7 +64,7 @@ spec fn are_pointers_of(pointers: [Pointer], object: Layout) -> Bool {
   }
 }
 
-proof fn Tables.a_step_is_sound(self, class: ClassId, n: Int) {
+internal proof fn Tables.a_step_is_sound(self, class: ClassId, n: Int) {
   require @has_steps(class) and 0 <= n < @steps_by_class[class].size
 
   spec step = @steps_by_class[class][n]
