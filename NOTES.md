@@ -19,6 +19,7 @@
 13. Following a downcast changes no byte, and whatever the bytes hold, it never gives an address outside the buffer.
 14. Asking for a downcast changes no layout, table or other answer.
 15. Whatever the bytes hold, and however old the tables are, no cast, call or field access stops the program.
+16. A word that holds 2^30 or less never passes for a part, so no move accepts it as a live part's pointer.
 
 ## Other rules
 - A class that inherits one base both shared and unshared is refused, with the paths named.
@@ -42,7 +43,7 @@
 - A move is refused as a bad address if the object isn't at the step that the caller says, if it isn't wholly inside the buffer, or if it's forward from the last step. Its time doesn't depend on parts that are live at neither step, so it checks every pointer that it would write, and trusts the others to be zero.
 - Using a class's steps panics unless `add_steps` made them before the `tables` were taken.
 - Any part of a finished object leads to the whole object, so that it can be destroyed. A part of a half-built or ended object is refused as a bad address, and so is one whose object has had any of its table pointers overwritten.
-- Half-built tables are numbered from 2^31, in the order that they're asked for, so asking never changes a later class's table numbers. Running out of numbers of either kind panics, though that takes hundreds of gigabytes of tables.
+- Asking for steps never changes a later class's table numbers. Running out of numbers of either kind panics, though that takes over a hundred gigabytes of tables.
 - A half-built table's `object_size` is that of its part's body, without the shared bases. A live part is still a bad address unless all of the object that's being built is inside the buffer.
 - A downcast is only refused for a shared base that lies on its path. An heir that's itself shared, or has other shared bases, is fine.
 - If a downcast's part doesn't belong to an heir of the class, or the heir isn't live, it fails as `not_a_part` with the address that was given.

@@ -58,7 +58,7 @@ An Upcast, Downcast, FieldAccess or Call works on any object that has such a par
 | `move_forward(edit memory, at, class, step)`, `move_back(…)` | Moves an object from the step that it's at. Back from step 0 ends it. |
 | `finished_object(memory, at, class)` | Gives the class and address of the finished object that a part is in, to destroy it. |
 
-An address that isn't a part of the expected class fails with `BadAddress`, even if that class was added after you took the `tables`. But an aligned word that holds a suitable table's number can't be told from an object, even if it's a field, or is left from an object that was partly overwritten.
+An address that isn't a part of the expected class fails with `BadAddress`, even if that class was added after you took the `tables`. A word that holds 2^30 or less is never taken for a part, so a wrong offset that lands on a field with a small number is caught. But an aligned word that holds a suitable table's number still passes, even if it's a field, or is left from an object that was partly overwritten.
 
 ## A downcast, or the general cast?
 Use a downcast, like `static_cast`, when you already know the heir's class, as in a visitor or a list that holds only one kind. With the classes above:
@@ -120,6 +120,8 @@ A move fails with `BadAddress`, and changes nothing, if the object isn't at the 
 ## The layout
 Every part begins with a table pointer, which holds its table's number, little-endian. A class uses the same one as its first unshared parent. Then come the other unshared parents and the fields, in the order declared, and a child fills its parent's tail padding. Shared bases go last. Pointers are 8 bytes, or 4 with `Hierarchy.new(Options { pointer_size: 4 })`.
 
+Finished objects' tables are numbered from 0x40000001 to 0x7FFFFFFF, in the order that their classes are added, and then by offset. Half-built ones are numbered from 0x80000000, in the order that their steps are asked for. Listings show both in hexadecimal.
+
 These are g++'s offsets for classes that each have a virtual method and at least a byte of fields. The tables are in this package's own form. Unlike C++, it refuses a class that inherits the same base both shared and unshared, so a shared base really does appear once.
 
 ## Speed
@@ -141,7 +143,7 @@ A move reads and writes just the pointers of the parts that are live at either o
 The rules below are proved for every Hierarchy. Their claims are in core/proved.stet, core/proved_downcasts.stet and core/proved_steps.stet, and on the functions that those name. The proofs have three limits:
 - Most say what a call answers, and not that it never panics. Those that rule out panics say so.
 - They cover an Upcast, Downcast or FieldAccess that was compiled before the object's class was added, but only the rule against panics covers one that names a class that's newer than the `tables` you use.
-- They don't cover method calls. `call` and `dispatch` are only tested.
+- They don't cover method calls, except that `dispatch` refuses a small number. The rest of `call` and `dispatch` is only tested.
 
 Layouts:
 - **A shared base appears once.** If any class in an object has a shared parent, the object has exactly one copy of that parent. `add` checks every class for an unshared copy as well, and refuses one that has it.
@@ -158,6 +160,7 @@ Casts, from any part of an object that `build` or `append` made, whatever its fi
 
 Whatever the bytes hold:
 - **No cast or field access panics,** however old the tables are. That's `upcast`, `downcast`, `cast` and `field`, and also `table_at` and `finished_object`.
+- **A small number never passes for a part.** No cast, call or field access accepts an address whose word holds 2^30 or less, and nor does `table_at` or `finished_object`. No move accepts such a word as a pointer of the step that it starts from.
 - `table_at` accepts only an address that's aligned for a pointer, and gives only a table for the class that you asked for. The whole object that the table describes is inside the buffer, even if it's half-built. That doesn't mean that an object was ever built there.
 - `upcast` and `cast` give a part of the right class in that object, and `field` gives one of its fields, of the right name and size.
 - A downcast fails wherever `table_at` does, and in the same way. The heir that it gives is inside the buffer.

@@ -80,10 +80,8 @@ fn table_rows(layouts: Layouts, methods: Methods, table: Table) -> Text {
   text
 }
 
-// A half-built table's number has its top bit set, which is easier to read in hexadecimal.
-fn label(table: Table) -> Text {
-  if table.is_half_built() { "0x{Int(table.number).hex(8)}" } else { "{table.number}" }
-}
+// A number's top bits say what kind of table it is, which is easier to read in hexadecimal.
+fn label(table: Table) -> Text { "0x{Int(table.number).hex(8)}" }
 
 fn signed(distance: Int) -> Text {
   if distance < 0 { "{distance}" } else { "+{distance}" }

@@ -14,7 +14,7 @@ import ./lookup { Downcast, FieldAccess, Upcast }
 import ./method { Call, MethodId }
 import ./order { is_construction_order }
 import ./refusal { Refusal }
-import ./table { Table, are_in_order, are_tables_of, first_half_built }
+import ./table { Table, are_in_order, are_tables_of, first_finished, first_half_built }
 
 // All that's needed at run time: each class's layout, as its type information, and its tables.
 pub type Tables {
@@ -26,14 +26,16 @@ pub type Tables {
   steps_by_class: Map<ClassId, List<Step>> = Map(),
   half_built: List<HalfBuilt> = [],
 }
-  claim @all.size < first_half_built
+  claim first_finished + @all.size <= first_half_built
   claim @starts.size == @layouts.classes.size + 1 and @starts[@layouts.classes.size] == @all.size
   claim @starts[0] == 0
   claim every n in 0..@layouts.classes.size { @starts[n] <= @starts[n + 1] <= @all.size }
   claim every n, object in @layouts.classes {
     are_tables_of(@all[@starts[n]..@starts[n + 1]], object, @layouts)
   }
-  claim every n, table in @all { table.number == n + 1 and table.is_sound(@layouts) }
+  claim every n, table in @all {
+    table.number == first_finished + n and table.is_sound(@layouts)
+  }
   claim are_half_built(@half_built, @all, @layouts)
   claim every class, steps in @steps_by_class {
     are_steps_of(steps, class, @layouts, @all, @starts, @half_built)
@@ -57,17 +59,17 @@ pub BadAddress is Shown {
 
 internal fn Tables.new(options: Options) -> Tables { Tables { layouts: Layouts.new(options) } }
 
-internal fn Tables.next_number(self) -> u32 { u32(@all.size + 1) }
+internal fn Tables.next_number(self) -> u32 { first_finished + u32(@all.size) }
 
 internal fn Tables.add_class(edit self, take layout: Layout, take tables: List<Table>) {
-  require @all.size + tables.size < first_half_built
+  require first_finished + @all.size + tables.size <= first_half_built
   proved require @layouts.can_add(layout)
 
   spec grown = (old @layouts).with_class(old layout)
 
   proved require are_tables_of(tables, layout, grown)
   proved require every n, table in tables {
-    table.number == @all.size + 1 + n and table.is_sound(grown)
+    table.number == first_finished + @all.size + n and table.is_sound(grown)
   }
 
   claim identical(@layouts, grown) and @extends(old self)
@@ -210,7 +212,7 @@ internal spec fn Tables.table_named(self, memory: [u8], at: Int, class: ClassId)
   size = @layouts.options.pointer_size
   if not is_aligned(at, size) or at > memory.size - size { return none }
   number = if size == 8 { Int(memory.load_le64(at)) } else { Int(memory.load_le32(at)) }
-  table = try @all.get(number - 1)
+  table = try @all.get(number - first_finished)
   is_listed = table.classes.get((try @layouts.classes.get(Int(class))).depth) == class
   if is_listed and 0 <= at - table.offset <= memory.size - table.object_size { table } else { none }
 }
@@ -244,7 +246,7 @@ internal spec fn Tables.half_built_named(
 }
 
 internal spec fn Tables.original_of(self, found: HalfBuilt) -> Table? {
-  @all.get(found.original - 1)
+  @all.get(found.original - first_finished)
 }
 
 // Returns the table of the part at an address, which has to be of the given class. The table says
@@ -276,8 +278,8 @@ pub inline fn Tables.table_at(self, memory: [u8], at: Int, class: ClassId) -> re
   }
 
   if at & (@layouts.options.pointer_size - 1) != 0 { fail :misaligned(at) }
-  if 1 <= pointer <= @all.size {
-    table = @all[Int(pointer) - 1]
+  if first_finished <= pointer < first_finished + u64(@all.size) {
+    table = @all[Int(pointer) - first_finished]
     if not @is_listed(table, class) { fail :not_a_part(at) }
     if not 0 <= at - table.offset <= memory.size - table.object_size { fail :out_of_bounds(at) }
     return table
@@ -292,7 +294,7 @@ pub inline fn Tables.table_at(self, memory: [u8], at: Int, class: ClassId) -> re
 
   // The live parts can be anywhere in the object that's being built, so all of that has to fit.
   if not 0 <= at - found.offset <= memory.size - found.whole_size { fail :out_of_bounds(at) }
-  prove found.is_made_from(@all[found.original - 1], @layouts)
+  prove found.is_made_from(@all[found.original - first_finished], @layouts)
   proof @layouts.part_has_its_body(found.site.whole, found.site.part)
   found.table
 }
@@ -315,7 +317,7 @@ pub fn Tables.upcast(self, memory: [u8], at: Int, upcast: Upcast) -> Int fails B
   table = @table_at(memory, at, upcast.from)
   proof if upcast.is_for(@layouts) {
     if @half_built_named(memory, at, upcast.from) is some(found) {
-      @an_upcast_is_relocated(found, @all[found.original - 1], upcast)
+      @an_upcast_is_relocated(found, @all[found.original - first_finished], upcast)
     } else {
       @an_upcast_finds_its_base(table, upcast)
     }
@@ -351,7 +353,7 @@ pub fn Tables.downcast(self, memory: [u8], at: Int, downcast: Downcast) -> Int f
     table.number
   }
 
-  if not @has_heir(@all[number - 1], downcast) { fail :not_a_part(at) }
+  if not @has_heir(@all[number - first_finished], downcast) { fail :not_a_part(at) }
   at - downcast.offset
 }
 
@@ -362,13 +364,13 @@ internal spec fn Tables.can_follow(self, downcast: Downcast) -> Bool {
 // Whether a finished object has the heir where a downcast from this table's pointer leads. The
 // bytes there could be a field's or another object's, so this asks the object's tables instead.
 inline fn Tables.has_heir(self, base: Table, downcast: Downcast) -> Bool {
-  proved require @all.get(base.number - 1) == base
+  proved require @all.get(base.number - first_finished) == base
   claim if @can_follow(downcast) {
     result == @layouts.classes[base.object].has_copy(downcast.to, base.offset - downcast.offset)
   }
 
   proof if @can_follow(downcast) { @a_downcast_counts_back_to_its_heir(base, downcast) }
-  @all.get(base.number - 1 - downcast.tables_back) is some(heir)
+  @all.get(base.number - first_finished - downcast.tables_back) is some(heir)
     and heir.object == base.object
     and heir.offset == base.offset - downcast.offset
     and @is_listed(heir, downcast.to)
@@ -463,12 +465,12 @@ fn Tables.cast_among_live_parts(self, table: Table, at: Int, from: ClassId, to: 
   }
 
   found = @half_built[table.number - first_half_built]
-  prove found.is_made_from(@all[found.original - 1], @layouts)
+  prove found.is_made_from(@all[found.original - first_finished], @layouts)
   proof if lookup.upcast(@layouts, from, to) returns upcast {
-    @an_upcast_is_relocated(found, @all[found.original - 1], upcast)
+    @an_upcast_is_relocated(found, @all[found.original - first_finished], upcast)
   }
 
-  offset = try @offset_of_cast(@all[found.original - 1], from, to)
+  offset = try @offset_of_cast(@all[found.original - first_finished], from, to)
   proof found.site.has_its_copy(@layouts, to, offset)
   at - found.offset + found.site.relocate(@layouts, offset)
 }

@@ -25,7 +25,7 @@ pub fn Tables.steps(self, class: ClassId) -> [Step] {
 // Returns the table that has a number, whether it's for a finished object or a half-built one.
 pub fn Tables.numbered(self, number: u32) -> read Table {
   if number < first_half_built {
-    @all[number - 1]
+    @all[number - first_finished]
   } else {
     @half_built[number - first_half_built].table
   }

@@ -5,7 +5,7 @@ import ./method { MethodId }
 
 // An object has a table pointer wherever a part begins, and each has its own table.
 pub data Table {
-  // What the table pointer holds. Tables are numbered from 1, so zeroed memory is never an object.
+  // What the table pointer holds.
   number: u32,
   // The class of the whole object, its size, and where in it the pointer is. While an object is
   // half-built, these are of its step's part. The size then leaves out the shared bases, which lie
@@ -23,6 +23,10 @@ pub data Table {
 }
 
 pub type Distance = Int where -(1 << 56) <= it <= 1 << 56
+
+// The tables of finished objects are numbered from here, so that neither zeroed memory nor a field
+// that holds a small number passes for a part.
+internal const first_finished: u32 = (1 << 30) + 1
 
 // The tables of half-built objects are numbered from here. So the others need no flag, and their
 // numbers don't depend on which steps have been asked for.

@@ -35,16 +35,20 @@ fn Objects.pointers(self) -> List<Int> {
   List.filled_by(@memory.size / 4, n => 4 * n).filter(at => @memory.le32(at) != 0)
 }
 
-// One more than the last table's number.
-fn Objects.unused_number(self) -> Int { @ids.sum(class => @classes.tables.of(class).size) + 1 }
+// Zero, the finished tables' numbers, and one on each side of those.
+fn Objects.numbers(self) -> List<u32> {
+  count = @ids.sum(class => @classes.tables.of(class).size)
+  [u32(0)] + List.filled_by(count + 2, n => u32(0x4000_0000 + n))
+}
 
 // The number of another table is the hardest damage to notice.
 test "whatever is written over an object, no answer is outside the buffer" (
   writes: List<(u8, u8)>,
 ) {
   var objects = Objects.new(each(4, 8))
+  numbers = objects.numbers()
   for (word, value) in writes {
-    objects.memory[Int(word) * 4 % objects.memory.size] = u8(value % (objects.unused_number() + 1))
+    objects.memory.store_le32(Int(word) * 4 % objects.memory.size, numbers[value % numbers.size])
   }
 
   for at in -1..=objects.memory.size { objects.check_answers(at) }
@@ -57,10 +61,10 @@ test "with any table's number at any address, no answer is outside the buffer" {
   var objects = Objects.new(pointer_size)
   whole = copy objects.memory
   for at in 0..=whole.size - pointer_size {
-    for number in 0..=objects.unused_number() {
+    for number in objects.numbers() {
       objects.memory = whole
       objects.memory[at..at + pointer_size].fill(0)
-      objects.memory[at] = u8(number)
+      objects.memory.store_le32(at, number)
       objects.check_answers(at)
     }
   }
@@ -71,10 +75,10 @@ test "in any hierarchy, with pointers swapped for others, no answer is outside t
 ) {
   var rng = random.new(seed)
   var objects = Objects.random(edit rng)
+  numbers = objects.numbers()
   pointers = objects.pointers()
   for _ in 0..=pointers.size / 2 {
-    number = u32(rng.below(objects.unused_number()))
-    objects.memory.store_le32(pointers[rng.below(pointers.size)], number)
+    objects.memory.store_le32(pointers[rng.below(pointers.size)], numbers[rng.below(numbers.size)])
   }
 
   for at in pointers { objects.check_answers(at) }

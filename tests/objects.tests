@@ -11,7 +11,7 @@ test "an object is its table pointers and zeros, and the bytes around it are lef
   classes = hierarchy(["A | a=1", "B", "C: A B"], Options { pointer_size: 4 })
   var memory = List.filled(20, u8(9))
   classes.tables.build(edit memory, 4, id(classes, "C"))
-  expect memory == [9, 9, 9, 9, 3, 0, 0, 0, 0, 0, 0, 0, 4, 0, 0, 0, 9, 9, 9, 9]
+  expect memory == [9, 9, 9, 9, 3, 0, 0, 64, 0, 0, 0, 0, 4, 0, 0, 64, 9, 9, 9, 9]
 }
 
 test "an object has to fit and be aligned, or nothing is written" {
@@ -39,7 +39,7 @@ test "a table pointer holds a number of several bytes" {
   var built = List.filled(pointer_size, u8(9)), appended = List<u8>()
   classes.tables.build(edit built, 0, last)
   _ = classes.tables.append(edit appended, last)
-  pointer: [u8; 8] = [2, 1, 0, 0, 0, 0, 0, 0]
+  pointer: [u8; 8] = [2, 1, 0, 64, 0, 0, 0, 0]
   expect built == pointer[..pointer_size] and appended == built
   expect classes.tables.table_at(built, 0, last).object == last
 }
@@ -104,14 +104,18 @@ test "an address that isn't a part of the right class is refused" {
 }
 
 test "an address inside a table pointer isn't taken for another class's part" {
-  var classes = Hierarchy.new(Options { pointer_size: each(4, 8) }), memory = List<u8>()
-  first = classes.add(Class { name: "First", methods: ["f"] })
-  for n in 2..=256 { _ = classes.add(Class { name: "C{n}" }) }
+  (pointer_size, name) = each((4, "C64"), (8, "C256"))
+  var classes = Hierarchy.new(Options { pointer_size }), memory = List<u8>()
+  for n in 1..=256 { _ = classes.add(Class { name: "C{n}", methods: ["f"] }) }
+  class = id(classes, name)
+  number = classes.tables.of(class)[0].number
 
-  // Table 256's pointer begins 00 01, so from its second byte it reads as table 1.
-  _ = classes.tables.append(edit memory, id(classes, "C256"))
-  memory.grow_by(8, 0)
-  expect classes.tables.dispatch(memory, 1, classes.call(first, "f")) fails :misaligned(1)
+  // A pointer's last byte is the first of that class's number, and the rest of it comes next.
+  _ = classes.tables.append(edit memory, id(classes, "C1"))
+  memory.extend(u64(number).le_bytes()[1..])
+  at = pointer_size - 1
+  expect memory.le64(at) == u64(number)
+  expect classes.tables.dispatch(memory, at, classes.call(class, "f")) fails :misaligned(_)
 }
 
 test "among new objects, an address is accepted just where a part of that class begins" {
@@ -120,7 +124,7 @@ test "among new objects, an address is accepted just where a part of that class 
   var classes = Hierarchy.new(Options { pointer_size: each(4, 8), max_parts: 12 })
   var rng = random.new(each(0..3)), ids = List<ClassId>(), table_count = 0
 
-  // There are enough tables for their numbers to take two bytes.
+  // There are enough tables for their numbers to differ in two bytes.
   while table_count < 300 {
     class = classes.add(random_class(edit rng, "C{ids.size}", ids)) catch _ { continue }
     ids.push(class)

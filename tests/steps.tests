@@ -56,16 +56,16 @@ test "each step has its class's tables, with the distances that the larger objec
       table 0x80000004
         slot 0: Flyer.move at -24
     Bat, step 3: finished Bat at 0
-         0  pointer to table 6, for Bat, Mammal
-        16  pointer to table 7, for Flyer
-        40  pointer to table 8, for Animal (shared)
-      table 6
+         0  pointer to table 0x40000006, for Bat, Mammal
+        16  pointer to table 0x40000007, for Flyer
+        40  pointer to table 0x40000008, for Animal (shared)
+      table 0x40000006
         shared 0: Animal at +40
         slot 0: Bat.move at +0
-      table 7
+      table 0x40000007
         shared 0: Animal at +24
         slot 0: Bat.move at -16
-      table 8
+      table 0x40000008
         slot 0: Bat.move at -40
 
     """

@@ -7,7 +7,7 @@ spec fn are_half_built(half_built: [HalfBuilt], all: [Table], layouts: Layouts) 
 
   every n, found in half_built {
     found.table.number == first_half_built + n
-      and all.get(found.original - 1) is some(original)
+      and all.get(found.original - first_finished) is some(original)
       and found.is_made_from(original, layouts)
   }
 }
@@ -101,8 +101,10 @@ proof fn Tables.steps_stay_sound(
     }
   }
 
-  prove every found in @half_built { found.is_made_from(@all[found.original - 1], layouts) } by {
-    found.stays_made_from(@all[found.original - 1], @layouts, layouts)
+  prove every found in @half_built {
+    found.is_made_from(@all[found.original - first_finished], layouts)
+  } by {
+    found.stays_made_from(@all[found.original - first_finished], @layouts, layouts)
   }
 }
 
@@ -146,7 +148,7 @@ proof fn Tables.tables_are_of(self, class: ClassId) {
   claim @of(class).size > 0
   claim every n, table in @of(class) {
     table.object == class
-      and table.number == @starts[Int(class)] + n + 1
+      and table.number == first_finished + @starts[Int(class)] + n
       and table.is_sound(@layouts)
       and @layouts.classes[class].parts.any(part => part.offset == table.offset)
   }
