@@ -24,6 +24,9 @@ pub fn Tables.steps(self, class: ClassId) -> [Step] {
 
 // Returns the table that has a number, whether it's for a finished object or a half-built one.
 pub fn Tables.numbered(self, number: u32) -> read Table {
+  claim never panics
+  claim result.number == number
+
   if number < first_half_built {
     @all[number - first_finished]
   } else {
