@@ -18,7 +18,7 @@
 12. Asking for steps changes no existing layout, table or object, and asking again gives the same steps and tables. A program that never asks keeps its answers, speed and memory.
 13. Following a downcast changes no byte, and whatever the bytes hold, it never gives an address outside the buffer.
 14. Asking for a downcast changes no layout, table or other answer.
-15. Whatever the bytes hold, and however old the tables are, no cast, call or field access stops the program.
+15. Whatever the bytes hold, and however old the tables are, no cast, call, field access or table lookup stops the program.
 16. A word that holds 2^30 or less never passes for a part, so no move accepts it as a live part's pointer.
 
 ## Other rules

@@ -53,7 +53,7 @@ An Upcast, Downcast, FieldAccess or Call works on any object that has such a par
 | `downcast(memory, at, downcast)` | Follows a Downcast, and checks that the part belongs to such an heir. |
 | `cast(memory, at, from, to)` | Casts up, down or across, like `dynamic_cast`. It gives none if the object has no such part. |
 | `table_at(memory, at, class)` | Gives a part's table, which says what the whole object is and where it starts. |
-| `steps(class)`, `numbered(number)` | Lists a class's construction steps, and gives a table by its number. |
+| `steps(class)`, `numbered(number)` | Lists a class's construction steps, and gives a table by its number, or none if no table has it. |
 | `begin(edit memory, at, class)` | Zeroes an object, and puts it at step 0. |
 | `move_forward(edit memory, at, class, step)`, `move_back(…)` | Moves an object from the step that it's at. Back from step 0 ends it. |
 | `finished_object(memory, at, class)` | Gives the class and address of the finished object that a part is in, to destroy it. |
@@ -164,6 +164,7 @@ Whatever the bytes hold:
 - `table_at` accepts only an address that's aligned for a pointer, and gives only a table for the class that you asked for. The whole object that the table describes is inside the buffer, even if it's half-built. That doesn't mean that an object was ever built there.
 - `upcast` and `cast` give a part of the right class in that object, and `field` gives one of its fields, of the right name and size.
 - A downcast fails wherever `table_at` does, and in the same way. The heir that it gives is inside the buffer.
+- `numbered` never panics. It gives the table that has the number, and none just when no table does.
 
 Constructors and destructors:
 - **Every part has exactly one step,** after those of all the parts that it inherits from. The last step is the finished object.

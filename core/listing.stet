@@ -2,7 +2,7 @@
 
 import ./layout { ClassId, Layout, Layouts }
 import ./method { Methods }
-import ./runtime { Tables }
+import ./runtime { Pointer, Tables }
 import ./table { Table }
 
 internal fn describe(tables: Tables, methods: Methods, class: ClassId) -> Text {
@@ -42,15 +42,19 @@ internal fn describe_steps(tables: Tables, methods: Methods, class: ClassId) -> 
     text += "{layout.name}, step {n}: {state} {layouts.classes[step.class].name} at {step.offset}\n"
     pointers = step.pointers.sorted_by(pointer => pointer.offset)
     for pointer in pointers {
-      text += row_at(pointer.offset, pointer_row(layouts, layout, tables.numbered(pointer.table)))
+      text += row_at(pointer.offset, pointer_row(layouts, layout, table_of(tables, pointer)))
     }
 
     for pointer in pointers {
-      text += table_rows(layouts, methods, tables.numbered(pointer.table))
+      text += table_rows(layouts, methods, table_of(tables, pointer))
     }
   }
 
   text
+}
+
+fn table_of(tables: Tables, pointer: Pointer) -> read Table {
+  tables.numbered(pointer.table) else panic("a step's tables are made with it")
 }
 
 fn row_at(offset: Int, row: Str) -> Text { "{"{offset}".pad_start(6)}  {row}\n" }

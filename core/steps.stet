@@ -22,15 +22,21 @@ pub fn Tables.steps(self, class: ClassId) -> [Step] {
   @steps_by_class.get(class) else panic("call Hierarchy.add_steps before taking its tables")
 }
 
-// Returns the table that has a number, whether it's for a finished object or a half-built one.
-pub fn Tables.numbered(self, number: u32) -> read Table {
+// Returns the table that has a number, whether it's for a finished object or a half-built one, or
+// none if no table has it.
+pub fn Tables.numbered(self, number: u32) -> read Table? {
   claim never panics
-  claim result.number == number
+  claim match result {
+    some(table) =>
+      table.number == number and (@all.has(table) or @half_built.any(found => found.table == table))
+    none => every table in @all { table.number != number }
+      and every found in @half_built { found.table.number != number }
+  }
 
   if number < first_half_built {
-    @all[number - first_finished]
+    @all.get(Int(number) - first_finished)
   } else {
-    @half_built[number - first_half_built].table
+    @half_built.get(number - first_half_built)?.table
   }
 }
 

@@ -1,6 +1,6 @@
 // The numbers that table pointers hold.
 
-import objectlayout { Options, Table, Tables }
+import objectlayout { Options }
 import ./notation { id, labels }
 import ./staged { Staged }
 
@@ -35,24 +35,22 @@ test "a field that holds a small number isn't a Shape, and can't be destroyed as
   expect tables.upcast(memory, 8, classes.upcast(shape, shape)) fails :not_a_part(8)
 }
 
-fn look_up(tables: Tables, number: u32) -> Table? { tables.numbered(number) }
-
 test "a number that no table has gives none" {
   classes = labels()
-  table = look_up(classes.tables, 0x4000_0004) else panic("Label has two tables")
+  table = classes.tables.numbered(0x4000_0004) else panic("Label has two tables")
   expect table.object == id(classes, "Label") and table.offset == 24
 
   number: u32 = each(0, 1, 0x4000_0000, 0x4000_0005, 0x7fff_ffff, 0x8000_0000, 0xffff_ffff)
-  expect look_up(classes.tables, number) is none
+  expect classes.tables.numbered(number) is none
 }
 
 test "each pointer of a half-built object can be looked up, even one that's unused" {
   label = Staged.new(labels(), "Label")
   tables = label.classes.tables
   expect label.memory.le64(0) == 0x8000_0000 and label.memory.le64(24) == 0
-  expect look_up(tables, each(0, 0x8000_0002)) is none
+  expect tables.numbered(each(0, 0x8000_0002)) is none
 
   (number, name) = each((0x8000_0000, "Shape"), (0x8000_0001, "Named"))
-  table = look_up(tables, u32(number)) else panic("a step has this table")
+  table = tables.numbered(u32(number)) else panic("a step has this table")
   expect table.is_half_built() and table.object == id(label.classes, name)
 }

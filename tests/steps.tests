@@ -75,7 +75,7 @@ test "a shared base that lies before its heir has a negative offset in it" {
   var classes = streams()
   classes.add_steps(id(classes, "File"))
   step = classes.tables.steps(id(classes, "File"))[2]
-  tables = step.pointers.map(pointer => classes.tables.numbered(pointer.table))
+  tables = step.pointers.filter_map(pointer => classes.tables.numbered(pointer.table))
   expect step.pointers.map(pointer => pointer.offset) == [8, 4]
   expect tables.map(table => table.offset) == [0, -4]
   expect tables.all(table => table.is_half_built() and table.object == id(classes, "Stream"))
