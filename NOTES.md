@@ -35,7 +35,7 @@
 - Alignment is counted from the buffer's start, so a slice of a buffer has to begin at a multiple of the pointer size, or its objects are refused as misaligned.
 - A refusal names one path to each competing part. Where several lead to one shared base, it's the first in declaration order.
 - A refused cast to a base names paths from the class that's cast, and a refused downcast from the heir. Any other names them from the whole object's class.
-- An id, Upcast, Downcast, FieldAccess or Call from another Hierarchy is the caller's bug. It panics, or means something else.
+- An id, Upcast, Downcast, FieldAccess or Call from another Hierarchy is the caller's bug. It panics, or means something else. So are bytes that another Hierarchy's tables wrote, even a copy's, and they may pass for another class.
 - `tables = classes.tables` is a snapshot. Using it to build or move an object of a class that's added afterward, or to list that class's tables or steps, panics. No address is a part of such a class, so anything from it and a downcast to it are bad addresses, and `cast` to it gives none.
 - Shared bases are constructed first: the parents are walked depth first in declared order, and each shared base is taken the first time that all its own parents have been walked. The class itself comes last. Directly before each of these come its unshared parents in declared order, each preceded likewise by its own.
 - At a step, that step's part and the parts that it inherits from are live, and behave as a whole object of that part's class would, at their real addresses. Any other part is a bad address, and a table pointer that no live part uses holds zero. The last step is the finished object.

@@ -117,6 +117,13 @@ A `Step` has its part's class and offset, and the offset and table number of eac
 
 A move fails with `BadAddress`, and changes nothing, if the object isn't at the step that you say or isn't wholly inside the buffer, or if it's forward from the last step. `finished_object` refuses a half-built or ended object likewise. Call `add_steps` before you take `classes.tables`, for each class that you'll begin or destroy: using steps that weren't made panics.
 
+## One Hierarchy for a whole program
+Use one Hierarchy for all the code that can see an object, and not one for each source file. A pointer holds only a table's number, and numbers are given out in the order that classes are added and that steps are asked for. The bytes can't say which set of tables wrote them, so another set may read them as a different class, and no check can notice.
+
+Even two copies of one Hierarchy can disagree. Say that Label has the parents Shape and Named, and Badge has Named and Shape. If one copy is asked for Label's steps first and the other for Badge's, 0x80000000 is a Shape's table in the first and a Named's in the second. When the first begins a Label, the second takes its Shape for a Named, and runs Named's methods on it.
+
+It's safe to take `tables` from the one Hierarchy at different times. Older ones refuse a pointer to a newer table as a bad address.
+
 ## The layout
 Every part begins with a table pointer, which holds its table's number, little-endian. A class uses the same one as its first unshared parent. Then come the other unshared parents and the fields, in the order declared, and a child fills its parent's tail padding. Shared bases go last. Pointers are 8 bytes, or 4 with `Hierarchy.new(Options { pointer_size: 4 })`.
 
@@ -133,7 +140,7 @@ A class keeps a record and at most one table for each of its parts. Each table h
 
 Where there are shared bases, `add` also reads every method that their heirs declare, which takes time but no lasting memory. A chain of 1,000 classes that each override the same 1,000 methods of a shared base takes 7 s. A call of `field` or `call` may look at every part of its class, so keep the answers that you need again.
 
-Steps take no memory until `add_steps` makes them, and then they're kept. Each has a copy of all the tables of its part's class, so a class's steps cost about as much as the tables of all its parts' classes together, with a repeated class counted each time. That's 60 ms for a class with 100,000 parents, 140 ms for the end of a chain of 3,000, and 170 ms for 14 unshared diamonds. With 18, which make a million parts, it's 4 s, and the program takes 2.5 GB. It's paid again for each class that's asked for, so ask only for those that you construct.
+Steps take no memory until `add_steps` makes them, and then they're kept. Each has a copy of all the tables of its part's class, so a class's steps cost about as much as the tables of all its parts' classes together, with a repeated class counted each time. That's 60 ms for a class with 100,000 parents, 140 ms for the end of a chain of 3,000, and 170 ms for 14 unshared diamonds. With 18, which make a million parts, it's 4 s, and the program takes 2.5 GB. It's paid again for each class that's asked for, so ask only for those that the program constructs or destroys, and ask its one Hierarchy for them all.
 
 A move reads and writes just the pointers of the parts that are live at either of its two steps. It takes about 20 ns in a small object, and averages 50 ns in the one with 100,000 parents. `begin` also zeroes the object, and `finished_object` reads all of its pointers.
 

@@ -1,7 +1,7 @@
 // The numbers that table pointers hold.
 
 import objectlayout { Options }
-import ./notation { id, labels }
+import ./notation { id, labels, parse }
 import ./staged { Staged }
 
 test "finished tables are numbered from 0x40000001, and listed in hexadecimal" {
@@ -53,4 +53,20 @@ test "each pointer of a half-built object can be looked up, even one that's unus
   (number, name) = each((0x8000_0000, "Shape"), (0x8000_0001, "Named"))
   table = tables.numbered(u32(number)) else panic("a step has this table")
   expect table.is_half_built() and table.object == id(label.classes, name)
+}
+
+// This is why README.md says that a whole program needs one Hierarchy.
+test "half-built tables are numbered in the order asked, so two copies can read bytes differently" {
+  var first = labels()
+  badge = first.add(parse(first, "Badge: Named Shape"))
+  var second = copy first
+  (named, label) = (id(first, "Named"), id(first, "Label"))
+  for class in [label, badge] { first.add_steps(class) }
+  for class in [badge, label] { second.add_steps(class) }
+
+  var memory = List.filled(48, u8(0))
+  first.tables.begin(edit memory, 0, label)
+  expect first.tables.table_at(memory, 0, named) fails :not_a_part(0)
+  target = second.tables.dispatch(memory, 0, second.call(named, "show"))
+  expect second.method(target.method).class == named
 }
