@@ -146,6 +146,8 @@ A move reads and writes just the pointers of the parts that are live at either o
 
 `Options.max_parts` limits the parts of one object, which stops the doubling. It isn't a limit on memory or time. With a `max_parts` of n, one class can still have n tables with n(n - 1)/2 shared offsets among them, at 8 bytes each, and a refusal can name up to n paths of up to n names. If you don't trust the classes, also limit how many there are, how many fields and methods each has, and how long their names are.
 
+Check an untrusted class's `layout(class).size` against a limit of your own before you `append` an object of it, or make a buffer for one. A class with one field of size 2^50, or of size 0 and alignment 2^50, is accepted, and appending it ends the program for lack of memory. The size is never less than the alignment, so that one check covers both: with its padding, `append` adds less than twice the size.
+
 ## What's proved, and what's tested
 The rules below are proved for every Hierarchy. Their claims are in core/proved.stet, core/proved_downcasts.stet and core/proved_steps.stet, and on the functions that those name. The proofs have three limits:
 - Most say what a call answers, and not that it never panics. Those that rule out panics say so.

@@ -1,4 +1,4 @@
-import objectlayout { Class, ClassId, Hierarchy, Options }
+import objectlayout { Class, ClassId, Field, Hierarchy, Options }
 import random
 import ./notation { hierarchy, id }
 import ./samples { random_class }
@@ -51,6 +51,13 @@ test "append pads the buffer, and then builds the same bytes as build" {
   built[0] = 7
   classes.tables.build(edit built, 8, id(classes, "D"))
   expect appended == built
+}
+
+test "a class that's too large to append is accepted, and its layout's size shows that" {
+  var classes = Hierarchy.new(Options { max_parts: 4 })
+  (size, align) = each((1 << 50, 1), (0, 1 << 50))
+  class = classes.add(Class { name: "Huge", fields: [Field { name: "x", size, align }] })
+  expect classes.layout(class).size >= 1 << 50
 }
 
 test "one upcast finds a shared base wherever each object has it" {
