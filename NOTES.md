@@ -1,7 +1,7 @@
 # Notes
 
 ## Open questions about the spec
-- **Is it right to refuse a downcast through a shared base?** The ticket asks for a downcast from any base, but a shared base is at no fixed distance from its heir. In README.md's example, the Animal is 8 bytes after a Mammal that's alone, and 16 after a Bat's. Any one number would send emitted code to the wrong part, against rules 3 and 6. So it's refused at compile time, as C++ refuses that `static_cast`, and the general cast still answers it.
+None.
 
 ## Rules that must always hold
 1. A shared base appears exactly once in an object, however many paths lead to it.
@@ -20,13 +20,14 @@
 14. Asking for a downcast changes no layout, table or other answer.
 15. Whatever the bytes hold, and however old the tables are, no cast, call, field access or table lookup stops the program.
 16. A word that holds 2^30 or less never passes for a part, so no move accepts it as a live part's pointer.
+17. A downcast through a shared base is refused at compile time, since that base is at no fixed distance from its heir. The general cast still answers it.
 
 ## Other rules
 - A class that inherits one base both shared and unshared is refused, with the paths named.
 - If overrides compete for one part (a shared base), the class is refused when it's added. If each has a part to itself (two unrelated parents, or two copies of a base), the class is accepted, and only a call that doesn't say which part it means is refused.
 - `upcast`, `field` and `dispatch` read only the tables that an object points to, apart from checking the address. `cast` may also search layouts, as type information, so a compiler that emits its own has to emit each class's parts too.
 - There's no budget for work: `max_parts` is the only limit that a caller can set.
-- Casts trust the bytes: they check the one pointer that they're given, and not the object's others.
+- Casts trust the bytes: they check the one pointer that they're given, and not the object's others, even if that one is left from an overwritten object.
 - Fields and methods have separate names, so a field never hides a method.
 - A class may name a parent that it also inherits through another. Unless that's shared, it then has two copies, and a cast to it is ambiguous.
 - Listing a parent twice is refused, even as shared.
