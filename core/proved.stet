@@ -125,6 +125,8 @@ pub proof fn a_path_follows_the_declarations(classes: Hierarchy, class: ClassId,
 
   if object.parts[at].child is some(child) {
     a_path_follows_the_declarations(classes, class, child)
+
+    // That leaves only the last step of the route.
     layouts.part_is_a_parent_of_its_child(class, at)
   }
 }

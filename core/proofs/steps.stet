@@ -72,8 +72,6 @@ proof fn Step.stays_sound(
   require layouts.extends(tables.layouts) and begins_with(all, tables.all)
   require begins_with(starts, tables.starts) and begins_with(half_built, tables.half_built)
   claim @is_sound(whole, layouts, all, starts, half_built)
-
-  unfold @is_sound(whole, tables.layouts, tables.all, tables.starts, tables.half_built)
 }
 
 spec fn begins_with<T: Exact>(items: [T], earlier: [T]) -> Bool {
