@@ -149,7 +149,7 @@ A move reads and writes just the pointers of the parts that are live at either o
 Check an untrusted class's `layout(class).size` against a limit of your own before you `append` an object of it, or make a buffer for one. A class with one field of size 2^50, or of size 0 and alignment 2^50, is accepted, and appending it ends the program for lack of memory. The size is never less than the alignment, so that one check covers both: with its padding, `append` adds less than twice the size.
 
 ## What's proved, and what's tested
-The rules below are proved for every Hierarchy. Their claims are in core/proved.stet, core/proved_downcasts.stet and core/proved_steps.stet, and on the functions that those name. The proofs have three limits:
+The rules below are proved for every Hierarchy. Their claims are in core/proved.stet, core/proved_downcasts.stet and core/proved_steps.stet, and on the functions that the rules are about. The proofs have three limits:
 - Most say what a call answers, and not that it never panics. Those that rule out panics say so.
 - They cover an Upcast, Downcast or FieldAccess that was compiled before the object's class was added, but only the rule against panics covers one that names a class that's newer than the `tables` you use.
 - They don't cover method calls, except that `dispatch` refuses a small number. The rest of `call` and `dispatch` is only tested.
@@ -190,6 +190,7 @@ These are only tested:
 - `add` accepts every valid class, and gives it all of its unshared parts.
 - The steps are in the exact order that NOTES.md gives, and a move is refused if you name the wrong step.
 - Each path in a refusal is the first in declaration order, and a downcast through a shared base names the right one.
+- Old tables answer as fresh ones do, apart from refusing pointers to newer tables. So a newer class is a bad address.
 - A downcast's time doesn't grow with the object.
 - Damaged bytes never make a call or a move panic, and old tables never make a call panic.
 
