@@ -1,4 +1,5 @@
 import objectlayout { Class, Field, Hierarchy, Options, Refusal }
+import ./notation { parse }
 
 fn record(fields: [(Int, Int)]) -> Class {
   var class = Class { name: "Record" }
@@ -49,4 +50,19 @@ test "a name can't be used twice, and a refused class leaves its name free" {
   point = classes.add(Class { name: "Point", fields: [x] })
   expect classes.find("Point") == point
   expect classes.add(Class { name: "Point" }) fails Refusal { reason: :duplicate_class, .. }
+}
+
+test "a field of no size is listed before the table pointer at the same offset" {
+  var classes = Hierarchy.new()
+  _ = classes.add(Class { name: "Empty", fields: [Field { name: "end", size: 0, align: 1 }] })
+  _ = classes.add(parse(classes, "Flag | on=1"))
+  both = classes.add(parse(classes, "Both: Empty Flag"))
+  expect classes.describe(both).starts_with("""
+    Both: 24 bytes, aligned to 8
+         0  pointer to table 0x40000003, for Both, Empty
+         8  Empty.end, 0 bytes
+         8  pointer to table 0x40000004, for Flag
+        16  Flag.on, 1 byte
+
+    """)
 }

@@ -101,3 +101,16 @@ test "a live part is a bad address if the rest of its object is cut off" {
   expect tables.table_at(bat.memory[..55], 16, flyer) fails :out_of_bounds(16)
   expect tables.table_at(bat.memory[8..], 8, flyer) fails :out_of_bounds(8)
 }
+
+test "a half-built table has the size of its part's body, but all of the object has to fit" {
+  var bat = Staged.new(bats(), "Bat")
+  bat.move_to(2)
+  (classes, tables) = (bat.classes, bat.classes.tables)
+  (mammal, flyer) = (id(classes, "Mammal"), id(classes, "Flyer"))
+  expect bat.memory.size == 56 and classes.layout(flyer).size == 32
+
+  table = tables.table_at(bat.memory, 40, id(classes, "Animal"))
+  expect table.object == flyer and table.offset == 24 and table.object_size == 16
+  expect tables.table_at(bat.memory[..55], 16, flyer) fails :out_of_bounds(16)
+  expect tables.table_at(bat.memory[..55], 16, mammal) fails :not_a_part(16)
+}

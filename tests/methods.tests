@@ -1,5 +1,6 @@
 import objectlayout { Hierarchy, Refusal }
-import ./notation { hierarchy, id, parse, refusal }
+import ./notation { hierarchy, id, labels, parse, refusal }
+import ./staged { Staged }
 
 // Builds an object, casts it to each class of the route in turn, and calls f. Returns the class
 // whose f runs, and the offset that it's passed.
@@ -87,4 +88,15 @@ test "a method has to exist, and is declared once" {
   classes = hierarchy(["A", each("B", "B | f")])
   expect refusal(() => run_f(classes, "A")) == "A has no method f"
   expect hierarchy(["A | f g f"]) fails Refusal { reason: :duplicate_method, name: "f", .. }
+}
+
+test "a field and a method of the same name don't hide each other" {
+  var classes = labels()
+  class = classes.add(parse(classes, "Sprite: Shape | draw=8 x"))
+  var sprite = Staged.new(classes, "Sprite")
+  sprite.move_to(1)
+  expect sprite.call(0, "Sprite", "draw") == "Shape.draw@0"
+  expect sprite.call(0, "Sprite", "x") == "Sprite.x@0"
+  expect classes.tables.field(sprite.memory, 0, classes.field(class, "draw")) == 24
+  expect classes.tables.field(sprite.memory, 0, classes.field(class, "x")) == 8
 }

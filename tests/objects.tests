@@ -1,6 +1,6 @@
 import objectlayout { Class, ClassId, Field, Hierarchy, Options }
 import random
-import ./notation { hierarchy, id }
+import ./notation { hierarchy, id, labels }
 import ./samples { random_class }
 
 fn diamond(options: Options = Options {}) -> Hierarchy {
@@ -108,6 +108,20 @@ test "an address that isn't a part of the right class is refused" {
 
   memory[4] = 1
   expect tables.table_at(memory, 0, d) fails :not_a_part(0)
+}
+
+test "an address with two faults is refused for the one that's checked first" {
+  classes = labels()
+  (tables, shape, named) = (classes.tables, id(classes, "Shape"), id(classes, "Named"))
+  var memory = List<u8>()
+  _ = tables.append(edit memory, id(classes, "Label"))
+  expect memory.size == 48
+
+  // The order is the pointer's bounds, its alignment, its class, and the whole object's bounds.
+  expect tables.table_at(memory, 44, shape) fails :out_of_bounds(44)
+  expect tables.table_at(memory, 4, shape) fails :misaligned(4)
+  expect tables.table_at(memory[..47], 0, named) fails :not_a_part(0)
+  expect tables.table_at(memory[..47], 0, shape) fails :out_of_bounds(0)
 }
 
 test "an address inside a table pointer isn't taken for another class's part" {
