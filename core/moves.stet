@@ -103,7 +103,7 @@ pub fn Tables.finished_object(self, memory: [u8], at: Int, class: ClassId) -> Ob
   start = at - found.offset
   proof @pointers_fit(found.object)
   for table in @of(found.object) {
-    if @load_pointer(memory, start + table.offset) != table.number { fail :wrong_step(at) }
+    if @load_pointer(memory, start + table.offset) != u64(table.number) { fail :wrong_step(at) }
   }
 
   Object { class: found.object, at: start }
@@ -125,11 +125,12 @@ fn Tables.move(self, edit memory: [u8], at: Int, class: ClassId, from: [Pointer]
   if at & (@layouts.options.pointer_size - 1) != 0 { fail :misaligned(at) }
 
   for pointer in from {
-    if @load_pointer(memory, at + pointer.offset) != pointer.table { fail :wrong_step(at) }
+    if @load_pointer(memory, at + pointer.offset) != u64(pointer.table) { fail :wrong_step(at) }
   }
 
   for pointer in to {
-    table = @load_pointer(memory, at + pointer.offset) else fail :wrong_step(at)
+    held = @load_pointer(memory, at + pointer.offset) else panic("the object is in the buffer")
+    table = u32.of(held) else fail :wrong_step(at)
     if table != 0 and not has_pointer(from, Pointer { offset: pointer.offset, table }) {
       fail :wrong_step(at)
     }
@@ -143,17 +144,13 @@ fn has_pointer(pointers: [Pointer], pointer: Pointer) -> Bool {
   pointers.get(Int(pointer.table) - pointers[0].table) == pointer
 }
 
-// Returns none if the pointer's value is too large to be a table's number.
-fn Tables.load_pointer(self, memory: [u8], at: Int) -> u32? {
+// Returns what a table pointer holds, or none if it isn't inside the buffer.
+inline fn Tables.load_pointer(self, memory: [u8], at: Int) -> u64? {
   claim every number: u32 {
-    (result == number) == points_to(memory, at, number, @layouts.options.pointer_size)
+    (result == u64(number)) == points_to(memory, at, number, @layouts.options.pointer_size)
   }
 
-  if @layouts.options.pointer_size == 8 {
-    u32.of(memory.load_le64(at))
-  } else {
-    memory.load_le32(at)
-  }
+  if @layouts.options.pointer_size == 8 { memory.le64(at) } else { u64(try memory.le32(at)) }
 }
 
 // The high half of each 8-byte pointer has to be zero already.

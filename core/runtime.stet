@@ -101,6 +101,26 @@ pub fn Tables.of(self, class: ClassId) -> [Table] {
   @all[@starts[Int(class)]..@starts[Int(class) + 1]]
 }
 
+// Each kind of table is numbered in the order of its list, so these give a number's place there.
+inline fn finished_position(number: Int) -> Int { number - first_finished }
+
+inline fn half_built_position(number: Int) -> Int { number - first_half_built }
+
+// A pointer may hold anything, so it has to pass one of these before it's used as a number.
+inline fn Tables.has_finished(self, pointer: u64) -> Bool {
+  first_finished <= pointer < first_finished + u64(@all.size)
+}
+
+inline fn Tables.has_half_built(self, pointer: u64) -> Bool {
+  first_half_built <= pointer < first_half_built + u64(@half_built.size)
+}
+
+inline fn Tables.finished_table(self, number: Int) -> read Table { @all[finished_position(number)] }
+
+inline fn Tables.half_built_table(self, number: Int) -> read HalfBuilt {
+  @half_built[half_built_position(number)]
+}
+
 // Whether the buffer has an object of a class at `start`. Its fields may hold anything.
 pub spec fn Tables.holds(self, memory: [u8], start: Int, class: ClassId) -> Bool {
   @layouts.has(class)
@@ -271,32 +291,38 @@ pub inline fn Tables.table_at(self, memory: [u8], at: Int, class: ClassId) -> re
     }
   }
 
-  pointer = if @layouts.options.pointer_size == 8 {
-    memory.le64(at) else fail :out_of_bounds(at)
-  } else {
-    u64(memory.le32(at) else fail :out_of_bounds(at))
-  }
-
+  pointer = @load_pointer(memory, at) else fail :out_of_bounds(at)
   if at & (@layouts.options.pointer_size - 1) != 0 { fail :misaligned(at) }
-  if first_finished <= pointer < first_finished + u64(@all.size) {
-    table = @all[Int(pointer) - first_finished]
-    if not @is_listed(table, class) { fail :not_a_part(at) }
-    if not 0 <= at - table.offset <= memory.size - table.object_size { fail :out_of_bounds(at) }
+
+  if @has_finished(pointer) {
+    table = @finished_table(Int(pointer))
+    @check_part(memory, at, class, table, table.offset, table.object_size)
     return table
   }
 
-  if not first_half_built <= pointer < first_half_built + u64(@half_built.size) {
-    fail :not_a_part(at)
-  }
-
-  found = @half_built[Int(pointer) - first_half_built]
-  if not @is_listed(found.table, class) { fail :not_a_part(at) }
+  if not @has_half_built(pointer) { fail :not_a_part(at) }
 
   // The live parts can be anywhere in the object that's being built, so all of that has to fit.
-  if not 0 <= at - found.offset <= memory.size - found.whole_size { fail :out_of_bounds(at) }
-  prove found.is_made_from(@all[found.original - first_finished], @layouts)
+  found = @half_built_table(Int(pointer))
+  @check_part(memory, at, class, found.table, found.offset, found.whole_size)
+  prove found.is_made_from(@finished_table(found.original), @layouts)
   proof @layouts.part_has_its_body(found.site.whole, found.site.part)
   found.table
+}
+
+// Refuses an address unless its table lists the class, and the whole object is inside the buffer.
+// `offset` is where the pointer is in that object.
+inline fn Tables.check_part(
+  self,
+  memory: [u8],
+  at: Int,
+  class: ClassId,
+  table: Table,
+  offset: Int,
+  whole_size: Size,
+) fails BadAddress {
+  if not @is_listed(table, class) { fail :not_a_part(at) }
+  if not 0 <= at - offset <= memory.size - whole_size { fail :out_of_bounds(at) }
 }
 
 // Whether a part of a class begins at a table's pointer. The class may be newer than these tables.
@@ -317,7 +343,7 @@ pub fn Tables.upcast(self, memory: [u8], at: Int, upcast: Upcast) -> Int fails B
   table = @table_at(memory, at, upcast.from)
   proof if upcast.is_for(@layouts) {
     if @half_built_named(memory, at, upcast.from) is some(found) {
-      @an_upcast_is_relocated(found, @all[found.original - first_finished], upcast)
+      @an_upcast_is_relocated(found, @finished_table(found.original), upcast)
     } else {
       @an_upcast_finds_its_base(table, upcast)
     }
@@ -348,12 +374,12 @@ pub fn Tables.downcast(self, memory: [u8], at: Int, downcast: Downcast) -> Int f
 
   // The live parts are those of a whole object of the step's class, so its table answers for them.
   number = if table.is_half_built() {
-    @half_built[table.number - first_half_built].original
+    @half_built_table(table.number).original
   } else {
     table.number
   }
 
-  if not @has_heir(@all[number - first_finished], downcast) { fail :not_a_part(at) }
+  if not @has_heir(@finished_table(number), downcast) { fail :not_a_part(at) }
   at - downcast.offset
 }
 
@@ -364,13 +390,13 @@ internal spec fn Tables.can_follow(self, downcast: Downcast) -> Bool {
 // Whether a finished object has the heir where a downcast from this table's pointer leads. The
 // bytes there could be a field's or another object's, so this asks the object's tables instead.
 inline fn Tables.has_heir(self, base: Table, downcast: Downcast) -> Bool {
-  proved require @all.get(base.number - first_finished) == base
+  proved require @has_finished(base.number) and @finished_table(base.number) == base
   claim if @can_follow(downcast) {
     result == @layouts.classes[base.object].has_copy(downcast.to, base.offset - downcast.offset)
   }
 
   proof if @can_follow(downcast) { @a_downcast_counts_back_to_its_heir(base, downcast) }
-  @all.get(base.number - first_finished - downcast.tables_back) is some(heir)
+  @all.get(finished_position(base.number) - downcast.tables_back) is some(heir)
     and heir.object == base.object
     and heir.offset == base.offset - downcast.offset
     and @is_listed(heir, downcast.to)
@@ -451,26 +477,33 @@ pub fn Tables.cast(self, memory: [u8], at: Int, from: ClassId, to: ClassId) -> I
   }
 
   table = @table_at(memory, at, from)
-  if table.is_half_built() { return @cast_among_live_parts(table, at, from, to) }
+  if table.is_half_built() {
+    return @cast_among_live_parts(@half_built_table(table.number), at, from, to)
+  }
+
   at - table.offset + try @offset_of_cast(table, from, to)
 }
 
 // The answer is the one that a whole object of the step's class gives, at its real address.
-fn Tables.cast_among_live_parts(self, table: Table, at: Int, from: ClassId, to: ClassId) -> Int? {
-  proved require @half_built.get(table.number - first_half_built) is some(found)
-    and found.table == table
-  proved require table.classes.has(from)
+fn Tables.cast_among_live_parts(
+  self,
+  found: HalfBuilt,
+  at: Int,
+  from: ClassId,
+  to: ClassId,
+) -> Int? {
+  proved require @half_built.has(found) and found.table.classes.has(from)
   claim if lookup.upcast(@layouts, from, to) returns upcast {
-    succeeds and result is some(there) and exact_distance(table, upcast) == there - at
+    succeeds and result is some(there) and exact_distance(found.table, upcast) == there - at
   }
 
-  found = @half_built[table.number - first_half_built]
-  prove found.is_made_from(@all[found.original - first_finished], @layouts)
+  original = @finished_table(found.original)
+  prove found.is_made_from(original, @layouts)
   proof if lookup.upcast(@layouts, from, to) returns upcast {
-    @an_upcast_is_relocated(found, @all[found.original - first_finished], upcast)
+    @an_upcast_is_relocated(found, original, upcast)
   }
 
-  offset = try @offset_of_cast(@all[found.original - first_finished], from, to)
+  offset = try @offset_of_cast(original, from, to)
   proof found.site.has_its_copy(@layouts, to, offset)
   at - found.offset + found.site.relocate(@layouts, offset)
 }

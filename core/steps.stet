@@ -34,9 +34,9 @@ pub fn Tables.numbered(self, number: u32) -> read Table? {
   }
 
   if number < first_half_built {
-    @all.get(Int(number) - first_finished)
+    @all.get(finished_position(number))
   } else {
-    @half_built.get(number - first_half_built)?.table
+    @half_built.get(half_built_position(number))?.table
   }
 }
 

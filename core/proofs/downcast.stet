@@ -155,20 +155,22 @@ internal proof fn Tables.a_downcast_is_relocated(
 }
 
 proof fn Tables.a_downcast_counts_back_to_its_heir(self, base: Table, downcast: Downcast) {
-  require @can_follow(downcast) and @all.get(base.number - first_finished) == base
+  require @can_follow(downcast)
+    and @has_finished(base.number)
+    and @finished_table(base.number) == base
 
   spec object = @layouts.classes[base.object]
   spec offset = base.offset - downcast.offset
 
   claim if object.has_copy(downcast.to, offset) {
-    @all.get(base.number - first_finished - downcast.tables_back) is some(heir)
+    @all.get(finished_position(base.number) - downcast.tables_back) is some(heir)
       and heir.object == base.object
       and heir.offset == offset
       and heir.classes.get(@layouts.classes[downcast.to].depth) == downcast.to
   }
 
   tables = @of(base.object)
-  @a_table_is_among_its_objects(base.number - first_finished, @layouts.classes.size)
+  @a_table_is_among_its_objects(finished_position(base.number), @layouts.classes.size)
   @a_downcast_is_from_the_body(downcast)
   unfold are_tables_of(tables, object, @layouts)
   if object.parts.find_where(part => part.class == downcast.to and part.offset == offset)

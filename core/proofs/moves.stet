@@ -162,7 +162,7 @@ proof fn Tables.a_pointer_names_its_table(
   }
 
   @a_step_is_sound(whole, step)
-  its = @half_built[pointer.table - first_half_built]
+  its = @half_built_table(pointer.table)
   prove @original_of(its) == original and its.is_made_from(original, @layouts)
   if @layouts.classes[whole].parts.find_where(part => part.offset == pointer.offset) is some(at) {
     @layouts.address_is_aligned(whole, at, 0)

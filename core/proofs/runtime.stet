@@ -131,7 +131,7 @@ internal proof fn Tables.a_part_has_its_table(
   unfold are_tables_of(@of(class), object, @layouts)
   if @of(class).find_where(table => table.serves(part, @layouts)) is some(n) {
     table = @of(class)[n]
-    prove @all[table.number - first_finished] == table and table.object_size == object.size
+    prove @finished_table(table.number) == table and table.object_size == object.size
     a_pointer_reads_back(memory, start + part.offset, table.number, @layouts.options.pointer_size)
   }
 }

@@ -100,9 +100,9 @@ proof fn Tables.steps_stay_sound(
   }
 
   prove every found in @half_built {
-    found.is_made_from(@all[found.original - first_finished], layouts)
+    found.is_made_from(@finished_table(found.original), layouts)
   } by {
-    found.stays_made_from(@all[found.original - first_finished], @layouts, layouts)
+    found.stays_made_from(@finished_table(found.original), @layouts, layouts)
   }
 }
 
