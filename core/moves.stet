@@ -156,10 +156,15 @@ inline fn Tables.load_pointer(self, memory: [u8], at: Int) -> u64? {
 // The high half of each 8-byte pointer has to be zero already.
 fn replace_pointers(edit memory: [u8], at: Int, from: [Pointer], to: [Pointer]) {
   proved require every n in 0..to.size {
-    every earlier in 0..n { are_apart(to[earlier].offset, 4, to[n].offset, 4) }
+    every earlier in 0..n {
+      are_apart(to[earlier].offset, number_size, to[n].offset, number_size)
+    }
   }
 
-  claim every pointer in to { points_to(memory, at + pointer.offset, pointer.table, 4) }
+  claim every pointer in to {
+    points_to(memory, at + pointer.offset, pointer.table, number_size)
+  }
+
   claim every other in 0..memory.size {
     covers(to, other - at)
       or memory[other] == if covers(from, other - at) { 0 } else { (old memory)[other] }

@@ -14,7 +14,7 @@ import ./lookup { Downcast, FieldAccess, Upcast }
 import ./method { Call, MethodId }
 import ./order { is_construction_order }
 import ./refusal { Refusal }
-import ./table { Table, are_in_order, are_tables_of, first_finished, first_half_built }
+import ./table { Table, are_in_order, are_tables_of, first_finished, first_half_built, number_size }
 
 // All that's needed at run time: each class's layout, as its type information, and its tables.
 pub type Tables {
@@ -131,19 +131,19 @@ pub spec fn Tables.holds(self, memory: [u8], start: Int, class: ClassId) -> Bool
     }
 }
 
-spec fn points_to(memory: [u8], at: Int, number: u32, pointer_size: PointerSize) -> Bool {
-  0 <= at <= memory.size - pointer_size
-    and every n in 0..pointer_size { memory[at + n] == pointer_byte(number, n) }
+// Whether the `size` bytes at an address hold a number.
+spec fn points_to(memory: [u8], at: Int, number: u32, size: PointerSize) -> Bool {
+  0 <= at <= memory.size - size and every n in 0..size { memory[at + n] == pointer_byte(number, n) }
 }
 
 spec fn pointer_byte(number: u32, n: Int) -> u8 {
-  if 0 <= n < 4 { number.le_bytes()[n] } else { 0 }
+  if 0 <= n < number_size { number.le_bytes()[n] } else { 0 }
 }
 
 // Whether all of an object's bytes are zero, apart from its table pointers.
 spec fn is_blank(object: [u8], tables: [Table]) -> Bool {
   every at, byte in object {
-    byte == 0 or any table in tables { table.offset <= at < table.offset + 4 }
+    byte == 0 or any table in tables { table.offset <= at < table.offset + number_size }
   }
 }
 
@@ -211,11 +211,12 @@ fn Tables.write_pointers(self, edit memory: [u8], at: Int, class: ClassId) {
     }
 
     invariant every other in 0..memory.size {
-      memory[other] == (old memory)[other]
-        or any n in 0..done { tables[n].offset <= other - at < tables[n].offset + 4 }
+      memory[other] == (old memory)[other] or any n in 0..done {
+        tables[n].offset <= other - at < tables[n].offset + number_size
+      }
     }
 
-    // Pointers are little-endian, so the high half of an 8-byte one is already right.
+    // The high half of an 8-byte pointer is already zero.
     memory.store_le32(at + table.offset, table.number)
   }
 }

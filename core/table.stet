@@ -32,6 +32,10 @@ internal const first_finished: u32 = (1 << 30) + 1
 // numbers don't depend on which steps have been asked for.
 internal const first_half_built: u32 = 1 << 31
 
+// The bytes that a table's number takes, whatever the pointer's size. Pointers are little-endian,
+// so these come first, and the rest of an 8-byte one is zero.
+internal const number_size = 4
+
 pub fn Table.is_half_built(self) -> Bool { @number >= first_half_built }
 
 // The method to run, and what to add to the table pointer's address to get that method's own part.

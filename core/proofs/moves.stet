@@ -128,9 +128,9 @@ internal proof fn Tables.pointers_are_apart(self, class: ClassId) {
   }
 }
 
-// Whether a byte is among the four that hold one of these pointers' numbers.
+// Whether a byte is among those that hold one of these pointers' numbers.
 spec fn covers(pointers: [Pointer], offset: Int) -> Bool {
-  any pointer in pointers { 0 <= offset - pointer.offset < 4 }
+  any pointer in pointers { 0 <= offset - pointer.offset < number_size }
 }
 
 // What a pointer of a half-built object names, if it's one that the step uses.
