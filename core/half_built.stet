@@ -6,8 +6,7 @@
 
 part proofs/half_built
 
-import ./layout { ClassId, Layouts }
-import ./runtime { position_of_base }
+import ./layout { ClassId, Layouts, position_of_base }
 import ./table { Slot, Table }
 
 // One part of an object, as a position in the `parts` of the object's class.

@@ -1,8 +1,7 @@
 // Decides the order in which an object's parts are constructed.
 
 import ./half_built { Site }
-import ./layout { ClassId, Layouts }
-import ./runtime { position_of_base }
+import ./layout { ClassId, Layouts, position_of_base }
 
 // Returns positions in the class's `parts`, in the order of their constructors.
 internal fn construction_order(layouts: Layouts, class: ClassId) -> List<u32> {

@@ -5,11 +5,11 @@ part proved_downcasts, proved_steps
 import ./alignment { is_aligned }
 import ./half_built { Site }
 import ./hierarchy { Hierarchy }
-import ./layout { ClassId, lists }
+import ./layout { ClassId, lists, position_of_base }
 import ./lookup { Downcast, FieldAccess, Upcast }
 import ./method { Call }
 import ./refusal { Refusal }
-import ./runtime { BadAddress, Tables, position_of_base }
+import ./runtime { BadAddress, Tables }
 
 // If any part's class has a shared parent, the object has exactly one copy of that parent.
 pub proof fn a_shared_base_appears_once(classes: Hierarchy, class: ClassId, at: Int) {

@@ -9,7 +9,7 @@ part moves, steps, proofs/downcast, proofs/moves, proofs/runtime, proofs/steps
 import ./alignment { is_aligned }
 import ./declaration { Options, PointerSize }
 import ./half_built { HalfBuilt, Site }
-import ./layout { ClassId, Entry, Layout, Layouts, Part, are_apart }
+import ./layout { ClassId, Entry, Layout, Layouts, Part, are_apart, position_of_base }
 import ./lookup { Downcast, FieldAccess, Upcast }
 import ./method { Call, MethodId }
 import ./order { is_construction_order }

@@ -211,3 +211,11 @@ spec fn are_apart_within(fields: Map<Text, PlacedField>, start: Int, end: Int) -
       }
     }
 }
+
+// Where an object has the part that's at `base` in the layout of its part at `at`.
+internal spec fn position_of_base(layouts: Layouts, class: ClassId, at: Int, base: Int) -> Int? {
+  object = try layouts.classes.get(Int(class))
+  owner = layouts.classes[(try object.parts.get(at)).class]
+  shared = (try owner.parts.get(base)).shared_base else return at + base
+  (try object.shared_bases.get(shared)).part + base - (try owner.shared_bases.get(shared)).part
+}
