@@ -4,7 +4,7 @@
 // Nothing here knows an object's class except from its bytes. Those may hold anything, so each
 // table pointer is checked as it's read.
 
-part moves, steps, proofs/downcast, proofs/moves, proofs/runtime, proofs/steps
+part moves, steps, terms, proofs/downcast, proofs/moves, proofs/runtime, proofs/steps
 
 import ./alignment { is_aligned }
 import ./declaration { Options, PointerSize }
@@ -86,16 +86,6 @@ internal fn Tables.add_class(edit self, take layout: Layout, take tables: List<T
   @starts.push(u32(@all.size))
 }
 
-// Whether these have every layout, table and step that `earlier` has, unchanged.
-internal spec fn Tables.extends(self, earlier: Tables) -> Bool {
-  @layouts.extends(earlier.layouts)
-    and earlier.all.size <= @all.size
-    and @all[..earlier.all.size] == earlier.all
-    and @starts[..earlier.starts.size] == earlier.starts
-    and begins_with(@half_built, earlier.half_built)
-    and every class, steps in earlier.steps_by_class { @steps_by_class.get(class) == steps }
-}
-
 // Returns the tables that a class's objects point to, by offset.
 pub fn Tables.of(self, class: ClassId) -> [Table] {
   @all[@starts[Int(class)]..@starts[Int(class) + 1]]
@@ -119,32 +109,6 @@ inline fn Tables.finished_table(self, number: Int) -> read Table { @all[finished
 
 inline fn Tables.half_built_table(self, number: Int) -> read HalfBuilt {
   @half_built[half_built_position(number)]
-}
-
-// Whether the buffer has an object of a class at `start`. Its fields may hold anything.
-pub spec fn Tables.holds(self, memory: [u8], start: Int, class: ClassId) -> Bool {
-  @layouts.has(class)
-    and 0 <= start <= memory.size - @layouts.classes[class].size
-    and is_aligned(start, @layouts.classes[class].align)
-    and every table in @of(class) {
-      points_to(memory, start + table.offset, table.number, @layouts.options.pointer_size)
-    }
-}
-
-// Whether the `size` bytes at an address hold a number.
-spec fn points_to(memory: [u8], at: Int, number: u32, size: PointerSize) -> Bool {
-  0 <= at <= memory.size - size and every n in 0..size { memory[at + n] == pointer_byte(number, n) }
-}
-
-spec fn pointer_byte(number: u32, n: Int) -> u8 {
-  if 0 <= n < number_size { number.le_bytes()[n] } else { 0 }
-}
-
-// Whether all of an object's bytes are zero, apart from its table pointers.
-spec fn is_blank(object: [u8], tables: [Table]) -> Bool {
-  every at, byte in object {
-    byte == 0 or any table in tables { table.offset <= at < table.offset + number_size }
-  }
 }
 
 // Builds an object at an address, with zeros in its fields and padding.
@@ -219,55 +183,6 @@ fn Tables.write_pointers(self, edit memory: [u8], at: Int, class: ClassId) {
     // The high half of an 8-byte pointer is already zero.
     memory.store_le32(at + table.offset, table.number)
   }
-}
-
-// The finished object's table whose number is at an aligned address, if it lists the class and its
-// object is in the buffer.
-internal spec fn Tables.table_named(self, memory: [u8], at: Int, class: ClassId) -> Table? {
-  opaque
-
-  claim if result is some(table) {
-    table.classes.has(class) and table.is_sound(@layouts) and not table.is_half_built()
-  }
-
-  size = @layouts.options.pointer_size
-  if not is_aligned(at, size) or at > memory.size - size { return none }
-  number = if size == 8 { Int(memory.load_le64(at)) } else { Int(memory.load_le32(at)) }
-  table = try @all.get(number - first_finished)
-  is_listed = table.classes.get((try @layouts.classes.get(Int(class))).depth) == class
-  if is_listed and 0 <= at - table.offset <= memory.size - table.object_size { table } else { none }
-}
-
-// The same, for a half-built table and the object that's being built.
-internal spec fn Tables.half_built_named(
-  self,
-  memory: [u8],
-  at: Int,
-  class: ClassId,
-) -> HalfBuilt? {
-  opaque
-
-  claim if result is some(found) {
-    found.table.is_half_built()
-      and @half_built.get(found.table.number - first_half_built) == found
-      and @original_of(found) is some(original)
-      and found.is_made_from(original, @layouts)
-      and original.classes.has(class)
-      and original.is_sound(@layouts)
-      and 0 <= at - found.offset <= memory.size - found.whole_size
-      and @table_named(memory, at, class) is none
-  }
-
-  size = @layouts.options.pointer_size
-  if not is_aligned(at, size) or at > memory.size - size { return none }
-  number = if size == 8 { Int(memory.load_le64(at)) } else { Int(memory.load_le32(at)) }
-  found = try @half_built.get(number - first_half_built)
-  is_listed = found.table.classes.get((try @layouts.classes.get(Int(class))).depth) == class
-  if is_listed and 0 <= at - found.offset <= memory.size - found.whole_size { found } else { none }
-}
-
-internal spec fn Tables.original_of(self, found: HalfBuilt) -> Table? {
-  @all.get(found.original - first_finished)
 }
 
 // Returns the table of the part at an address, which has to be of the given class. The table says
@@ -382,10 +297,6 @@ pub fn Tables.downcast(self, memory: [u8], at: Int, downcast: Downcast) -> Int f
 
   if not @has_heir(@finished_table(number), downcast) { fail :not_a_part(at) }
   at - downcast.offset
-}
-
-internal spec fn Tables.can_follow(self, downcast: Downcast) -> Bool {
-  @layouts.has(downcast.to) and downcast.is_for(@layouts, @of(downcast.to))
 }
 
 // Whether a finished object has the heir where a downcast from this table's pointer leads. The
@@ -582,23 +493,7 @@ fn Tables.distance_to_copy(self, table: Table, from: ClassId, to: ClassId, copie
   fail lookup.ambiguous_cast(@layouts, table.object, to)
 }
 
-// Whether no `to` part has the table's pointer in its body, and a refusal names each of them.
-spec fn Tables.has_no_heir(self, table: Table, to: ClassId, refusal: Refusal) -> Bool {
-  @layouts.classes.get(Int(table.object)) is some(object)
-    and @layouts.classes.get(Int(to)) is some(heir)
-    and @layouts.names_copies(refusal, object, to)
-    and every part in object.parts {
-      part.class != to or not 0 <= table.offset - part.offset < heir.body.size
-    }
-}
-
 inline fn distance(table: Table, upcast: Upcast) -> Int {
   slot = upcast.shared_slot else return upcast.offset
   table.shared_offsets[slot] + upcast.offset
-}
-
-// This is none if the table lacks the slot.
-internal spec fn exact_distance(table: Table, upcast: Upcast) -> Int? {
-  slot = upcast.shared_slot else return upcast.offset
-  (try table.shared_offsets.get(slot)) + upcast.offset
 }

@@ -40,16 +40,6 @@ pub fn Tables.numbered(self, number: u32) -> read Table? {
   }
 }
 
-pub spec fn Tables.has_steps(self, class: ClassId) -> Bool { @steps_by_class.has(class) }
-
-// Whether these are `earlier`, with nothing changed and nothing added but steps and their tables.
-internal spec fn Tables.adds_steps_to(self, earlier: Tables) -> Bool {
-  @extends(earlier)
-    and identical(@layouts, earlier.layouts)
-    and identical(@all, earlier.all)
-    and identical(@starts, earlier.starts)
-}
-
 internal fn Tables.add_steps(edit self, class: ClassId) {
   claim @has_steps(class) and @adds_steps_to(old self)
   claim if (old self).has_steps(class) { identical(self, old self) }

@@ -1,63 +1,6 @@
-// What's true of every step and half-built table, and why it stays true.
+// Why every step and half-built table stays sound, and what follows from that.
 
 part of runtime
-
-spec fn are_half_built(half_built: [HalfBuilt], all: [Table], layouts: Layouts) -> Bool {
-  opaque
-
-  every n, found in half_built {
-    found.table.number == first_half_built + n
-      and all.get(found.original - first_finished) is some(original)
-      and found.is_made_from(original, layouts)
-  }
-}
-
-spec fn are_steps_of(
-  steps: [Step],
-  whole: ClassId,
-  layouts: Layouts,
-  all: [Table],
-  starts: [u32],
-  half_built: [HalfBuilt],
-) -> Bool {
-  opaque
-
-  is_construction_order(steps.map(step => step.part), layouts, whole)
-    and every step in steps { step.is_sound(whole, layouts, all, starts, half_built) }
-}
-
-// A step has a pointer for each table of its class, at that table's real offset. At the last step
-// it holds that table, and at any other, one that was made from it for this step.
-spec fn Step.is_sound(
-  self,
-  whole: ClassId,
-  layouts: Layouts,
-  all: [Table],
-  starts: [u32],
-  half_built: [HalfBuilt],
-) -> Bool {
-  opaque
-
-  site = Site { whole, part: @part }
-  site.is_in(layouts)
-    and @class == site.class(layouts)
-    and @offset == layouts.classes[whole].parts[@part].offset
-    and starts.get(Int(@class)) is some(first)
-    and starts.get(Int(@class) + 1) is some(end)
-    and @pointers.size == end - first
-    and every n, pointer in @pointers {
-      all.get(first + n) is some(original)
-        and pointer.offset == site.real_offset(layouts, original.offset)
-        and pointer.table == @pointers[0].table + n
-        and if @part == 0 {
-          pointer.table == original.number
-        } else {
-          half_built.get(pointer.table - first_half_built) is some(found)
-            and found.site == site
-            and found.original == original.number
-        }
-    }
-}
 
 proof fn Step.stays_sound(
   self,
@@ -72,10 +15,6 @@ proof fn Step.stays_sound(
   require layouts.extends(tables.layouts) and begins_with(all, tables.all)
   require begins_with(starts, tables.starts) and begins_with(half_built, tables.half_built)
   claim @is_sound(whole, layouts, all, starts, half_built)
-}
-
-spec fn begins_with<T: Exact>(items: [T], earlier: [T]) -> Bool {
-  earlier.size <= items.size and every n, item in earlier { identical(items[n], item) }
 }
 
 // Adding layouts and tables of either kind spoils no step or half-built table.
@@ -156,9 +95,6 @@ proof fn Tables.tables_are_of(self, class: ClassId) {
     table.classes.size > 0 and table.suits(table.classes[0], @layouts.classes[class], @layouts)
   }
 }
-
-// What `steps` returns, or no steps if they haven't been made.
-pub spec fn Tables.steps_of(self, class: ClassId) -> [Step] { @steps_by_class.get(class) else [] }
 
 internal proof fn Tables.steps_are_in_order(self, class: ClassId) {
   require @has_steps(class)
