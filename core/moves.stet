@@ -144,15 +144,6 @@ fn has_pointer(pointers: [Pointer], pointer: Pointer) -> Bool {
   pointers.get(Int(pointer.table) - pointers[0].table) == pointer
 }
 
-// Returns what a table pointer holds, or none if it isn't inside the buffer.
-inline fn Tables.load_pointer(self, memory: [u8], at: Int) -> u64? {
-  claim every number: u32 {
-    (result == u64(number)) == points_to(memory, at, number, @layouts.options.pointer_size)
-  }
-
-  if @layouts.options.pointer_size == 8 { memory.le64(at) } else { u64(try memory.le32(at)) }
-}
-
 // The high half of each 8-byte pointer has to be zero already.
 fn replace_pointers(edit memory: [u8], at: Int, from: [Pointer], to: [Pointer]) {
   proved require every n in 0..to.size {

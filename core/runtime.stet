@@ -1,10 +1,9 @@
-// The run-time side: builds objects in a byte buffer, and finds its way around them by their table
-// pointers. An address is an offset into the buffer.
-//
-// Nothing here knows an object's class except from its bytes. Those may hold anything, so each
-// table pointer is checked as it's read.
+// The run-time side: keeps the tables, and finds one by its class or its number. This module's
+// parts build objects in a byte buffer, and find their way around them by their table pointers. An
+// address is an offset into the buffer.
 
-part moves, steps, terms, proofs/downcast, proofs/moves, proofs/runtime, proofs/steps
+part addresses, build, moves, steps, terms
+part proofs/downcast, proofs/moves, proofs/runtime, proofs/steps
 
 import ./alignment { is_aligned }
 import ./declaration { Options, PointerSize }
@@ -43,19 +42,6 @@ pub type Tables {
 
 // The method that a call runs, and the address to pass it, which is a part of that method's class.
 pub data Target { method: MethodId, at: Int }
-
-pub type BadAddress = out_of_bounds(Int) | misaligned(Int) | not_a_part(Int) | wrong_step(Int)
-
-pub BadAddress is Shown {
-  fn text(self) -> Text {
-    match self {
-      :out_of_bounds(at) => "the object at {at} isn't inside the buffer"
-      :misaligned(at) => "{at} isn't aligned for this class"
-      :not_a_part(at) => "no part of this class begins at {at}"
-      :wrong_step(at) => "the object at {at} isn't at a step that allows this"
-    }
-  }
-}
 
 internal fn Tables.new(options: Options) -> Tables { Tables { layouts: Layouts.new(options) } }
 
@@ -109,141 +95,6 @@ inline fn Tables.finished_table(self, number: Int) -> read Table { @all[finished
 
 inline fn Tables.half_built_table(self, number: Int) -> read HalfBuilt {
   @half_built[half_built_position(number)]
-}
-
-// Builds an object at an address, with zeros in its fields and padding.
-pub fn Tables.build(self, edit memory: [u8], at: Int, class: ClassId) fails BadAddress {
-  spec size = @layouts.classes[class].size
-
-  claim succeeds == (0 <= at <= memory.size - size and at % @layouts.classes[class].align == 0)
-  claim if fails {
-    memory == old memory
-  } else {
-    @holds(memory, at, class) and is_blank(memory[at..at + size], @of(class))
-  }
-
-  claim every other in 0..memory.size {
-    at <= other < at + size or memory[other] == (old memory)[other]
-  }
-
-  @make_room(edit memory, at, class)
-  @write_pointers(edit memory, at, class)
-}
-
-// Zeroes the bytes for an object, if it can go at an address.
-inline fn Tables.make_room(self, edit memory: [u8], at: Int, class: ClassId) fails BadAddress {
-  layout = @layouts.classes[class]
-  if not 0 <= at <= memory.size - layout.size { fail :out_of_bounds(at) }
-  if at & (layout.align - 1) != 0 { fail :misaligned(at) }
-
-  memory[at..at + layout.size].fill(0)
-}
-
-// Builds an object at the first aligned address after the buffer's end, and returns that address.
-pub fn Tables.append(self, edit memory: List<u8>, class: ClassId) -> Int {
-  spec align = @layouts.classes[class].align
-
-  claim result >= old memory.size and memory.size == result + @layouts.classes[class].size
-  claim result % align == 0 and result < old memory.size + align
-  claim @holds(memory, result, class) and is_blank(memory[result..], @of(class))
-  claim every other in 0..old memory.size { memory[other] == (old memory)[other] }
-  claim every padding in old memory.size..result { memory[padding] == 0 }
-
-  layout = @layouts.classes[class]
-  at = memory.size.round_up(layout.align)
-  memory.grow_to(at + layout.size, 0)
-  @write_pointers(edit memory, at, class)
-  at
-}
-
-// Turns zeros into an object.
-fn Tables.write_pointers(self, edit memory: [u8], at: Int, class: ClassId) {
-  proved require @layouts.has(class)
-
-  spec end = at + @layouts.classes[class].size
-
-  proved require 0 <= at and end <= memory.size and every n in at..end { memory[n] == 0 }
-  proved require is_aligned(at, @layouts.classes[class].align)
-  claim @holds(memory, at, class) and is_blank(memory[at..end], @of(class))
-  claim every other in 0..memory.size { at <= other < end or memory[other] == (old memory)[other] }
-
-  tables = @of(class)
-  proof @pointers_fit(class)
-  for done, table in tables {
-    invariant every n in 0..done {
-      points_to(memory, at + tables[n].offset, tables[n].number, @layouts.options.pointer_size)
-    }
-
-    invariant every other in 0..memory.size {
-      memory[other] == (old memory)[other] or any n in 0..done {
-        tables[n].offset <= other - at < tables[n].offset + number_size
-      }
-    }
-
-    // The high half of an 8-byte pointer is already zero.
-    memory.store_le32(at + table.offset, table.number)
-  }
-}
-
-// Returns the table of the part at an address, which has to be of the given class. The table says
-// what the whole object is, and where it starts. While it's half-built, that's its step's part.
-pub inline fn Tables.table_at(self, memory: [u8], at: Int, class: ClassId) -> read Table
-    fails BadAddress {
-  from self
-
-  claim never panics
-  claim if succeeds {
-    result.classes.has(class) and 0 <= at - result.offset <= memory.size - result.object_size
-  }
-
-  // Every table pointer is aligned, so what's read is never pieced together from parts of one.
-  claim if succeeds { is_aligned(at, @layouts.options.pointer_size) }
-  claim if succeeds and not result.is_half_built() { result.is_sound(@layouts) }
-  claim match @table_named(memory, at, class) {
-    some(named) => succeeds and result == named
-    none => match @half_built_named(memory, at, class) {
-      some(found) => succeeds and result == found.table
-      none => fails
-    }
-  }
-
-  pointer = @load_pointer(memory, at) else fail :out_of_bounds(at)
-  if at & (@layouts.options.pointer_size - 1) != 0 { fail :misaligned(at) }
-
-  if @has_finished(pointer) {
-    table = @finished_table(Int(pointer))
-    @check_part(memory, at, class, table, table.offset, table.object_size)
-    return table
-  }
-
-  if not @has_half_built(pointer) { fail :not_a_part(at) }
-
-  // The live parts can be anywhere in the object that's being built, so all of that has to fit.
-  found = @half_built_table(Int(pointer))
-  @check_part(memory, at, class, found.table, found.offset, found.whole_size)
-  prove found.is_made_from(@finished_table(found.original), @layouts)
-  proof @layouts.part_has_its_body(found.site.whole, found.site.part)
-  found.table
-}
-
-// Refuses an address unless its table lists the class, and the whole object is inside the buffer.
-// `offset` is where the pointer is in that object.
-inline fn Tables.check_part(
-  self,
-  memory: [u8],
-  at: Int,
-  class: ClassId,
-  table: Table,
-  offset: Int,
-  whole_size: Size,
-) fails BadAddress {
-  if not @is_listed(table, class) { fail :not_a_part(at) }
-  if not 0 <= at - offset <= memory.size - whole_size { fail :out_of_bounds(at) }
-}
-
-// Whether a part of a class begins at a table's pointer. The class may be newer than these tables.
-inline fn Tables.is_listed(self, table: Table, class: ClassId) -> Bool {
-  @layouts.classes.get(Int(class)) is some(layout) and table.classes.get(layout.depth) == class
 }
 
 // Given the address of an `upcast.from` part, returns that of its `upcast.to` part.
@@ -496,4 +347,22 @@ fn Tables.distance_to_copy(self, table: Table, from: ClassId, to: ClassId, copie
 inline fn distance(table: Table, upcast: Upcast) -> Int {
   slot = upcast.shared_slot else return upcast.offset
   table.shared_offsets[slot] + upcast.offset
+}
+
+// Returns the table that has a number, whether it's for a finished object or a half-built one, or
+// none if no table has it.
+pub fn Tables.numbered(self, number: u32) -> read Table? {
+  claim never panics
+  claim match result {
+    some(table) =>
+      table.number == number and (@all.has(table) or @half_built.any(found => found.table == table))
+    none => every table in @all { table.number != number }
+      and every found in @half_built { found.table.number != number }
+  }
+
+  if number < first_half_built {
+    @all.get(finished_position(number))
+  } else {
+    @half_built.get(half_built_position(number))?.table
+  }
 }

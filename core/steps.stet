@@ -22,24 +22,6 @@ pub fn Tables.steps(self, class: ClassId) -> [Step] {
   @steps_by_class.get(class) else panic("call Hierarchy.add_steps before taking its tables")
 }
 
-// Returns the table that has a number, whether it's for a finished object or a half-built one, or
-// none if no table has it.
-pub fn Tables.numbered(self, number: u32) -> read Table? {
-  claim never panics
-  claim match result {
-    some(table) =>
-      table.number == number and (@all.has(table) or @half_built.any(found => found.table == table))
-    none => every table in @all { table.number != number }
-      and every found in @half_built { found.table.number != number }
-  }
-
-  if number < first_half_built {
-    @all.get(finished_position(number))
-  } else {
-    @half_built.get(half_built_position(number))?.table
-  }
-}
-
 internal fn Tables.add_steps(edit self, class: ClassId) {
   claim @has_steps(class) and @adds_steps_to(old self)
   claim if (old self).has_steps(class) { identical(self, old self) }
