@@ -1,8 +1,8 @@
 // Object layout for a language with multiple inheritance.
 //
-// Add each class to a Hierarchy, which gives its offsets, its tables and the steps for each cast
-// and call. The Hierarchy's Tables can then build objects in a byte buffer, and take those steps on
-// them.
+// Add each class to a Hierarchy, which gives its offsets, its tables and the adjustment for each
+// cast and call. The Hierarchy's Tables can then build objects in a byte buffer, and make those
+// casts and calls on them.
 
 pub module
 

@@ -1,4 +1,5 @@
-// The compile-time side: classes go in, and layouts and the steps for each cast or access come out.
+// The compile-time side: takes classes, and gives their layouts and the adjustment for each cast,
+// call or field access.
 
 import ./declaration { Class, Options }
 import ./layout { ClassId, Layout, Layouts }

@@ -32,7 +32,7 @@ pub type FieldAccess {
   pub readonly size: Size,
 }
 
-// Whether these steps lead to the part at a position in the layout of `from`.
+// Whether this upcast leads to the part at a position in the layout of `from`.
 internal spec fn Upcast.leads_to(self, layout: Layout, at: Int) -> Bool {
   layout.parts.get(at) is some(part) and part.class == @to and match part.shared_base {
     none => @shared_slot is none and @offset == part.offset

@@ -83,7 +83,7 @@ pub proof fn a_cast_to_a_base_and_back_returns(
     if range_list(0, owner.parts.size).find_where(n => upcast.leads_to(owner, n)) is some(found) {
       tables.a_part_has_its_table(memory, start, class, at)
       if tables.table_named(memory, address, from) is some(table) {
-        tables.steps_work_anywhere(table, upcast, at, found)
+        tables.an_upcast_works_anywhere(table, upcast, at, found)
       }
 
       position = position_of_base(tables.layouts, class, at, found) else 0
@@ -109,7 +109,8 @@ pub proof fn a_cast_to_a_base_is_its_upcast(
   }
 }
 
-// The route that a refusal names ends at its part, and each step is to a declared parent.
+// The route that a refusal names ends at its part, and each class on it is a declared parent of
+// the one before.
 pub proof fn a_path_follows_the_declarations(classes: Hierarchy, class: ClassId, at: Int) {
   require classes.has_part(class, at)
   decreases at
@@ -118,15 +119,14 @@ pub proof fn a_path_follows_the_declarations(classes: Hierarchy, class: ClassId,
   spec object = layouts.classes[class]
   spec path = [class] + object.route_to(at)
   claim path.last() == object.parts[at].class
-  claim every step in 1..path.size {
-    layouts.has(path[step - 1])
-      and lists(layouts.classes[path[step - 1]].declared_parents(), path[step])
+  claim every n in 1..path.size {
+    layouts.has(path[n - 1]) and lists(layouts.classes[path[n - 1]].declared_parents(), path[n])
   }
 
   if object.parts[at].child is some(child) {
     a_path_follows_the_declarations(classes, class, child)
 
-    // That leaves only the last step of the route.
+    // That leaves only the last class on the route.
     layouts.part_is_a_parent_of_its_child(class, at)
   }
 }

@@ -7,8 +7,8 @@ fn follow(classes: Hierarchy, route: Str) -> Int? {
   stops = route.words().map(name => id(classes, name))
   var memory = List.filled(64, u8(0)), at = 64
   _ = classes.tables.append(edit memory, stops[0])
-  for step in 1..stops.size {
-    at = try classes.tables.cast(memory, at, stops[step - 1], stops[step])
+  for n in 1..stops.size {
+    at = try classes.tables.cast(memory, at, stops[n - 1], stops[n])
   }
 
   at - 64

@@ -5,14 +5,14 @@ fn upcast(classes: Hierarchy, from: Str, to: Str) -> Upcast {
   classes.upcast(id(classes, from), id(classes, to))
 }
 
-fn steps(cast: Upcast) -> (Size?, Size) { (cast.shared_slot, cast.offset) }
+fn adjustment(cast: Upcast) -> (Size?, Size) { (cast.shared_slot, cast.offset) }
 
 test "a cast to an unshared base is a constant, and one through a shared base reads the table" {
   classes = hierarchy(["A", "B", "V: A B", "X | x=8", "C: *V", "D: X C"])
-  expect steps(upcast(classes, "D", "D")) == (none, 0)
-  expect steps(upcast(classes, "D", "C")) == (none, 16)
-  expect steps(upcast(classes, "D", "V")) == (0, 0)
-  expect steps(upcast(classes, "D", "B")) == (0, 8)
+  expect adjustment(upcast(classes, "D", "D")) == (none, 0)
+  expect adjustment(upcast(classes, "D", "C")) == (none, 16)
+  expect adjustment(upcast(classes, "D", "V")) == (0, 0)
+  expect adjustment(upcast(classes, "D", "B")) == (0, 8)
 }
 
 test "a primary parent's shared bases keep their slots" {

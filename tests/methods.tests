@@ -8,8 +8,8 @@ fn run_f(classes: Hierarchy, route: Str) -> Text {
   stops = route.words().map(name => id(classes, name))
   var memory = List<u8>()
   var at = classes.tables.append(edit memory, stops[0])
-  for step in 1..stops.size {
-    at = classes.tables.upcast(memory, at, classes.upcast(stops[step - 1], stops[step]))
+  for n in 1..stops.size {
+    at = classes.tables.upcast(memory, at, classes.upcast(stops[n - 1], stops[n]))
   }
 
   target = classes.tables.dispatch(memory, at, classes.call(stops[stops.size - 1], "f"))

@@ -43,8 +43,8 @@ internal proof fn Tables.pointers_fit(self, class: ClassId) {
   }
 }
 
-// Steps that lead to a base in their own class's layout lead to it in any object.
-internal proof fn Tables.steps_work_anywhere(
+// An upcast that leads to a base in its own class's layout leads to it in any object.
+internal proof fn Tables.an_upcast_works_anywhere(
   self,
   table: Table,
   upcast: Upcast,
@@ -98,7 +98,7 @@ internal proof fn Tables.an_upcast_finds_its_base(self, table: Table, upcast: Up
   if object.parts.find_where(part => part.class == upcast.from and part.offset == table.offset)
         is some(at)
       and range_list(0, owner.parts.size).find_where(n => upcast.leads_to(owner, n)) is some(base) {
-    @steps_work_anywhere(table, upcast, at, base)
+    @an_upcast_works_anywhere(table, upcast, at, base)
   }
 }
 

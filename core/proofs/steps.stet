@@ -67,7 +67,7 @@ internal proof fn Tables.an_upcast_is_relocated(
   if object.parts.find_where(part => part.class == upcast.from and part.offset == original.offset)
         is some(at)
       and range_list(0, owner.parts.size).find_where(n => upcast.leads_to(owner, n)) is some(base) {
-    @steps_work_anywhere(original, upcast, at, base)
+    @an_upcast_works_anywhere(original, upcast, at, base)
     there = position_of_base(@layouts, original.object, at, base) else 0
     found.site.has_its_base(@layouts, there)
     Site { whole: original.object, part: u32(at) }.has_its_base(@layouts, base)
