@@ -70,7 +70,7 @@ inline fn Tables.has_heir(self, base: Table, downcast: Downcast) -> Bool {
   }
 
   proof if @can_follow(downcast) { @a_downcast_counts_back_to_its_heir(base, downcast) }
-  @all.get(finished_position(base.number) - downcast.tables_back) is some(heir)
+  @finished.get(finished_position(base.number) - downcast.tables_back) is some(heir)
     and heir.object == base.object
     and heir.offset == base.offset - downcast.offset
     and @is_listed(heir, downcast.to)

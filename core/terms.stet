@@ -110,7 +110,7 @@ internal spec fn Tables.table_named(self, memory: [u8], at: Int, class: ClassId)
   size = @layouts.options.pointer_size
   if not is_aligned(at, size) or at > memory.size - size { return none }
   number = if size == 8 { Int(memory.load_le64(at)) } else { Int(memory.load_le32(at)) }
-  table = try @all.get(number - first_finished)
+  table = try @finished.get(number - first_finished)
   is_listed = table.classes.get((try @layouts.classes.get(Int(class))).depth) == class
   if is_listed and 0 <= at - table.offset <= memory.size - table.object_size { table } else { none }
 }
@@ -144,7 +144,7 @@ internal spec fn Tables.half_built_named(
 }
 
 internal spec fn Tables.original_of(self, found: HalfBuilt) -> Table? {
-  @all.get(found.original - first_finished)
+  @finished.get(found.original - first_finished)
 }
 
 // This is none if the table lacks the slot.
@@ -175,8 +175,8 @@ pub spec fn Tables.steps_of(self, class: ClassId) -> [Step] { @steps_by_class.ge
 // Whether these have every layout, table and step that `earlier` has, unchanged.
 internal spec fn Tables.extends(self, earlier: Tables) -> Bool {
   @layouts.extends(earlier.layouts)
-    and earlier.all.size <= @all.size
-    and @all[..earlier.all.size] == earlier.all
+    and earlier.finished.size <= @finished.size
+    and @finished[..earlier.finished.size] == earlier.finished
     and @starts[..earlier.starts.size] == earlier.starts
     and begins_with(@half_built, earlier.half_built)
     and every class, steps in earlier.steps_by_class { @steps_by_class.get(class) == steps }
@@ -186,7 +186,7 @@ internal spec fn Tables.extends(self, earlier: Tables) -> Bool {
 internal spec fn Tables.adds_steps_to(self, earlier: Tables) -> Bool {
   @extends(earlier)
     and identical(@layouts, earlier.layouts)
-    and identical(@all, earlier.all)
+    and identical(@finished, earlier.finished)
     and identical(@starts, earlier.starts)
 }
 
@@ -194,12 +194,12 @@ spec fn begins_with<T: Exact>(items: [T], earlier: [T]) -> Bool {
   earlier.size <= items.size and every n, item in earlier { identical(items[n], item) }
 }
 
-spec fn are_half_built(half_built: [HalfBuilt], all: [Table], layouts: Layouts) -> Bool {
+spec fn are_half_built(half_built: [HalfBuilt], finished: [Table], layouts: Layouts) -> Bool {
   opaque
 
   every n, found in half_built {
     found.table.number == first_half_built + n
-      and all.get(found.original - first_finished) is some(original)
+      and finished.get(found.original - first_finished) is some(original)
       and found.is_made_from(original, layouts)
   }
 }
@@ -208,14 +208,14 @@ spec fn are_steps_of(
   steps: [Step],
   whole: ClassId,
   layouts: Layouts,
-  all: [Table],
+  finished: [Table],
   starts: [u32],
   half_built: [HalfBuilt],
 ) -> Bool {
   opaque
 
   is_construction_order(steps.map(step => step.part), layouts, whole)
-    and every step in steps { step.is_sound(whole, layouts, all, starts, half_built) }
+    and every step in steps { step.is_sound(whole, layouts, finished, starts, half_built) }
 }
 
 // A step has a pointer for each table of its class, at that table's real offset. At the last step
@@ -224,7 +224,7 @@ spec fn Step.is_sound(
   self,
   whole: ClassId,
   layouts: Layouts,
-  all: [Table],
+  finished: [Table],
   starts: [u32],
   half_built: [HalfBuilt],
 ) -> Bool {
@@ -238,7 +238,7 @@ spec fn Step.is_sound(
     and starts.get(Int(@class) + 1) is some(end)
     and @pointers.size == end - first
     and every n, pointer in @pointers {
-      all.get(first + n) is some(original)
+      finished.get(first + n) is some(original)
         and pointer.offset == site.real_offset(layouts, original.offset)
         and pointer.table == @pointers[0].table + n
         and if @part == 0 {

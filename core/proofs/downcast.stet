@@ -63,12 +63,14 @@ proof fn Tables.pointers_are_where_parts_begin(self, class: ClassId, offset: Int
   @tables_are_of(class)
 }
 
-// The table at `n` in `all` belongs to one of the first `count` classes.
+// The table at `n` in `finished` belongs to one of the first `count` classes.
 proof fn Tables.a_table_is_among_its_objects(self, n: Int, count: Int) {
   require 0 <= count <= @layouts.classes.size and 0 <= n < @starts[count]
   decreases count
 
-  claim n < @all.size and @layouts.has(@all[n].object) and @of(@all[n].object).has(@all[n])
+  claim n < @finished.size
+    and @layouts.has(@finished[n].object)
+    and @of(@finished[n].object).has(@finished[n])
 
   if n < @starts[count - 1] { @a_table_is_among_its_objects(n, count - 1) }
 }
@@ -163,7 +165,7 @@ proof fn Tables.a_downcast_counts_back_to_its_heir(self, base: Table, downcast: 
   spec offset = base.offset - downcast.offset
 
   claim if object.has_copy(downcast.to, offset) {
-    @all.get(finished_position(base.number) - downcast.tables_back) is some(heir)
+    @finished.get(finished_position(base.number) - downcast.tables_back) is some(heir)
       and heir.object == base.object
       and heir.offset == offset
       and heir.classes.get(@layouts.classes[downcast.to].depth) == downcast.to

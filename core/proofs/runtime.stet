@@ -2,19 +2,19 @@
 
 part of runtime
 
-proof fn Tables.all_stay_sound(self, new: Layout) {
+proof fn Tables.finished_stay_sound(self, new: Layout) {
   require @layouts.can_add(new)
 
   spec grown = @layouts.with_class(new)
 
-  claim every table in @all { table.is_sound(grown) } by {
+  claim every table in @finished { table.is_sound(grown) } by {
     a_table_stays_sound(table, @layouts, grown)
   }
 
   claim every n, object in @layouts.classes {
-    are_tables_of(@all[@starts[n]..@starts[n + 1]], object, grown)
+    are_tables_of(@finished[@starts[n]..@starts[n + 1]], object, grown)
   } by {
-    tables_stay_right(@all[@starts[n]..@starts[n + 1]], object, @layouts, grown)
+    tables_stay_right(@finished[@starts[n]..@starts[n + 1]], object, @layouts, grown)
   }
 }
 

@@ -7,34 +7,34 @@ proof fn Step.stays_sound(
   whole: ClassId,
   tables: Tables,
   layouts: Layouts,
-  all: [Table],
+  finished: [Table],
   starts: [u32],
   half_built: [HalfBuilt],
 ) {
-  require @is_sound(whole, tables.layouts, tables.all, tables.starts, tables.half_built)
-  require layouts.extends(tables.layouts) and begins_with(all, tables.all)
+  require @is_sound(whole, tables.layouts, tables.finished, tables.starts, tables.half_built)
+  require layouts.extends(tables.layouts) and begins_with(finished, tables.finished)
   require begins_with(starts, tables.starts) and begins_with(half_built, tables.half_built)
-  claim @is_sound(whole, layouts, all, starts, half_built)
+  claim @is_sound(whole, layouts, finished, starts, half_built)
 }
 
 // Adding layouts and tables of either kind spoils no step or half-built table.
 proof fn Tables.steps_stay_sound(
   self,
   layouts: Layouts,
-  all: [Table],
+  finished: [Table],
   starts: [u32],
   half_built: [HalfBuilt],
 ) {
-  require layouts.extends(@layouts) and begins_with(all, @all)
+  require layouts.extends(@layouts) and begins_with(finished, @finished)
   require begins_with(starts, @starts) and begins_with(half_built, @half_built)
 
-  claim are_half_built(@half_built, all, layouts)
+  claim are_half_built(@half_built, finished, layouts)
   claim every class, steps in @steps_by_class {
-    are_steps_of(steps, class, layouts, all, starts, half_built)
+    are_steps_of(steps, class, layouts, finished, starts, half_built)
   } by {
     order.stays_in_order(steps.map(step => step.part), @layouts, layouts, class)
-    prove every step in steps { step.is_sound(class, layouts, all, starts, half_built) } by {
-      step.stays_sound(class, self, layouts, all, starts, half_built)
+    prove every step in steps { step.is_sound(class, layouts, finished, starts, half_built) } by {
+      step.stays_sound(class, self, layouts, finished, starts, half_built)
     }
   }
 
@@ -109,7 +109,7 @@ internal proof fn Tables.steps_are_in_order(self, class: ClassId) {
 
   claim is_construction_order(steps.map(step => step.part), @layouts, class)
 
-  unfold are_steps_of(steps, class, @layouts, @all, @starts, @half_built)
+  unfold are_steps_of(steps, class, @layouts, @finished, @starts, @half_built)
 }
 
 internal proof fn Tables.the_last_step_has_the_finished_tables(self, class: ClassId) {
@@ -145,7 +145,7 @@ internal proof fn Tables.the_last_step_has_the_finished_tables(self, class: Clas
 
   @a_step_is_sound(class, steps.size - 1)
   @tables_are_of(class)
-  unfold final.is_sound(class, @layouts, @all, @starts, @half_built)
+  unfold final.is_sound(class, @layouts, @finished, @starts, @half_built)
   prove every table in @of(class) { site.real_offset(@layouts, table.offset) == table.offset }
   unfold are_tables_of(@of(class), @layouts.classes[class], @layouts)
 }
