@@ -35,10 +35,24 @@ fn Objects.pointers(self) -> List<Int> {
   List.filled_by(@memory.size / 4, n => 4 * n).filter(at => @memory.le32(at) != 0)
 }
 
-// Zero, the finished tables' numbers, and one on each side of those.
-fn Objects.numbers(self) -> List<u32> {
-  count = @ids.sum(class => @classes.tables.of(class).size)
-  [u32(0)] + List.filled_by(count + 2, n => u32(0x4000_0000 + n))
+type Kind = finished | half_built
+
+// Zero, the numbers of one kind of table, and one on each side of those. For half-built tables,
+// this makes every class's steps.
+fn Objects.numbers(edit self, kind: Kind) -> List<u32> {
+  var count = 0
+  for class in @ids {
+    if kind is :finished {
+      count += @classes.tables.of(class).size
+    } else {
+      @classes.add_steps(class)
+      count += @classes.tables.steps(class)
+        .sum(step => if step.part == 0 { 0 } else { step.pointers.size })
+    }
+  }
+
+  first = if kind is :finished { 0x4000_0001 } else { 0x8000_0000 }
+  [u32(0)] + List.filled_by(count + 2, n => u32(first - 1 + n))
 }
 
 // The number of another table is the hardest damage to notice.
@@ -46,7 +60,7 @@ test "whatever is written over an object, no answer is outside the buffer" (
   writes: List<(u8, u8)>,
 ) {
   var objects = Objects.new(each(4, 8))
-  numbers = objects.numbers()
+  numbers = objects.numbers(:finished)
   for (word, value) in writes {
     objects.memory.store_le32(Int(word) * 4 % objects.memory.size, numbers[value % numbers.size])
   }
@@ -58,10 +72,15 @@ test "with any table's number at any address, no answer is outside the buffer" {
   set_time_limit(120s)
 
   pointer_size = each(4, 8)
+  kind = each(Kind.all)
   var objects = Objects.new(pointer_size)
+  numbers = objects.numbers(kind)
   whole = copy objects.memory
-  for at in 0..=whole.size - pointer_size {
-    for number in objects.numbers() {
+
+  // A misaligned address is refused whatever it holds, so one kind is enough to try those.
+  stride = if kind is :finished { 1 } else { pointer_size }
+  for at in 0..=whole.size - pointer_size by stride {
+    for number in numbers {
       objects.memory = whole
       objects.memory[at..at + pointer_size].fill(0)
       objects.memory.store_le32(at, number)
@@ -73,55 +92,18 @@ test "with any table's number at any address, no answer is outside the buffer" {
 test "in any hierarchy, with pointers swapped for others, no answer is outside the buffer" (
   seed: Int,
 ) {
-  var rng = random.new(seed)
-  var objects = Objects.random(edit rng)
-  numbers = objects.numbers()
-  pointers = objects.pointers()
-  for _ in 0..=pointers.size / 2 {
-    objects.memory.store_le32(pointers[rng.below(pointers.size)], numbers[rng.below(numbers.size)])
-  }
-
-  for at in pointers { objects.check_answers(at) }
-}
-
-test "with any half-built table's number at any address, no answer is outside the buffer" {
-  pointer_size = each(4, 8)
-  var objects = Objects.new(pointer_size)
-  numbers = objects.half_built_numbers()
-  whole = copy objects.memory
-  for at in 0..=whole.size - pointer_size by pointer_size {
-    for number in numbers {
-      objects.memory = whole
-      objects.memory.store_le32(at, number)
-      objects.check_answers(at)
+  for kind in Kind.all {
+    var rng = random.new(seed)
+    var objects = Objects.random(edit rng)
+    numbers = objects.numbers(kind)
+    pointers = objects.pointers()
+    for _ in 0..=pointers.size / 2 {
+      at = pointers[rng.below(pointers.size)]
+      objects.memory.store_le32(at, numbers[rng.below(numbers.size)])
     }
+
+    for at in pointers { objects.check_answers(at) }
   }
-}
-
-test "in any hierarchy, half-built tables in the wrong places lead nowhere outside the buffer" (
-  seed: Int,
-) {
-  var rng = random.new(seed)
-  var objects = Objects.random(edit rng)
-  numbers = objects.half_built_numbers()
-  pointers = objects.pointers()
-  for _ in 0..=pointers.size / 2 {
-    objects.memory.store_le32(pointers[rng.below(pointers.size)], numbers[rng.below(numbers.size)])
-  }
-
-  for at in pointers { objects.check_answers(at) }
-}
-
-// Makes every class's steps, and returns their half-built tables' numbers and one on each side.
-fn Objects.half_built_numbers(edit self) -> List<u32> {
-  var count = 0
-  for class in @ids {
-    @classes.add_steps(class)
-    count += @classes.tables.steps(class)
-      .sum(step => if step.part == 0 { 0 } else { step.pointers.size })
-  }
-
-  List.filled_by(count + 2, n => u32(0x7fff_ffff + n))
 }
 
 // Tries every operation at an address, as every class.
