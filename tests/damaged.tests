@@ -3,7 +3,7 @@
 import objectlayout { ClassId, Hierarchy, Options, PointerSize }
 import random { Rng }
 import ./notation { hierarchy, id }
-import ./samples { field_names, method_names, random_class }
+import ./samples { add_random_class, field_names, method_names }
 
 // One object of each of some classes, whose tables differ in how many slots and offsets they have.
 type Objects { classes: Hierarchy, ids: List<ClassId>, memory: List<u8> }
@@ -24,10 +24,7 @@ fn Objects.of(take classes: Hierarchy, take ids: List<ClassId>) -> Objects {
 
 fn Objects.random(edit rng: Rng) -> Objects {
   var classes = Hierarchy.new(Options { pointer_size: 4 << rng.below(2) }), ids = List<ClassId>()
-  for n in 0..8 {
-    ids.push(classes.add(random_class(edit rng, "C{n}", ids)) catch _ { continue })
-  }
-
+  for _ in 0..8 { _ = add_random_class(edit rng, edit classes, edit ids) }
   Objects.of(classes, ids)
 }
 

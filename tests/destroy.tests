@@ -1,5 +1,5 @@
 import objectlayout { Object }
-import ./notation { bats, id }
+import ./notation { bats, id, target_name }
 import ./staged { Staged }
 
 test "an object that was built before its steps were asked for is destroyed through a base" {
@@ -13,10 +13,8 @@ test "an object that was built before its steps were asked for is destroyed thro
   var seen = List<Text>()
   for n, step in reverse classes.tables.steps(object.class) {
     target = classes.tables.dispatch(memory, 48, classes.call(animal, "move"))
-    owner = classes.layout(classes.method(target.method).class).name
-    seen.push(
-      "{classes.layout(step.class).name}@{object.at + step.offset} {owner}.move@{target.at}"
-    )
+    part = "{classes.layout(step.class).name}@{object.at + step.offset}"
+    seen.push("{part} {target_name(classes, target)}")
     classes.tables.move_back(edit memory, object.at, object.class, n)
   }
 

@@ -1,7 +1,7 @@
 // Calls, casts and field accesses on half-built objects.
 
 import objectlayout { BadAddress }
-import ./notation { bats, hierarchy, id, parse, refusal, robots, streams }
+import ./notation { bats, hierarchy, id, parse, refusal, robots, streams, target_name }
 import ./staged { Staged }
 
 test "a call that was compiled earlier runs the most derived override among the live parts" {
@@ -18,7 +18,7 @@ test "a call that was compiled earlier runs the most derived override among the 
   var bat = Staged.new(classes, "Bat")
   for step, expected in ["Animal.move@40", "Animal.move@40", "Flyer.move@16", "Bat.move@0"] {
     bat.move_to(step)
-    expect bat.name_of(bat.classes.tables.dispatch(bat.memory, 40, move)) == expected
+    expect target_name(bat.classes, bat.classes.tables.dispatch(bat.memory, 40, move)) == expected
   }
 }
 

@@ -2,7 +2,7 @@
 // parent is "*Name", a field is "name=size" and is aligned to its size, and any other member is a
 // method.
 
-import objectlayout { Class, ClassId, Field, Hierarchy, Options, Parent }
+import objectlayout { Class, ClassId, Field, Hierarchy, MethodId, Options, Parent, Target }
 
 pub fn hierarchy(declarations: [Str], options: Options = Options {}) -> Hierarchy {
   var classes = Hierarchy.new(options)
@@ -67,6 +67,17 @@ pub fn id(classes: Hierarchy, name: Str) -> ClassId {
 pub fn parts(classes: Hierarchy, name: Str) -> Text {
   layout = classes.layout(id(classes, name))
   layout.parts.map(part => "{classes.layout(part.class).name}@{part.offset}").join(" ")
+}
+
+// Names a method, as in "Flyer.move".
+pub fn method_name(classes: Hierarchy, method_id: MethodId) -> Text {
+  method = classes.method(method_id)
+  "{classes.layout(method.class).name}.{method.name}"
+}
+
+// Says what a call runs, and on which address, as in "Flyer.move@16".
+pub fn target_name(classes: Hierarchy, target: Target) -> Text {
+  "{method_name(classes, target.method)}@{target.at}"
 }
 
 // Returns the message that an action is refused with.

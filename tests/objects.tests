@@ -1,7 +1,7 @@
 import objectlayout { Class, ClassId, Field, Hierarchy, Options }
 import random
 import ./notation { hierarchy, id, labels }
-import ./samples { random_class }
+import ./samples { add_random_class }
 
 fn diamond(options: Options = Options {}) -> Hierarchy {
   hierarchy(["A | a=4", "B: *A | b=4", "C: *A | c=4", "D: B C | d=4"], options)
@@ -147,8 +147,7 @@ test "among new objects, an address is accepted just where a part of that class 
 
   // There are enough tables for their numbers to differ in two bytes.
   while table_count < 300 {
-    class = classes.add(random_class(edit rng, "C{ids.size}", ids)) catch _ { continue }
-    ids.push(class)
+    class = add_random_class(edit rng, edit classes, edit ids) else continue
     table_count += classes.tables.of(class).size
   }
 

@@ -2,8 +2,8 @@
 
 import objectlayout { BadAddress, ClassId, Hierarchy, Options, Tables }
 import random { Rng }
-import ./notation { hierarchy, id, labels, parse }
-import ./samples { field_names, method_names, random_class }
+import ./notation { hierarchy, id, labels, parse, target_name }
+import ./samples { add_random_class, field_names, method_names }
 
 test "a class that's newer than the tables is a bad address, and an older one still answers" {
   var classes = hierarchy(["Shape | x=8 y=8 draw"]), memory = List<u8>()
@@ -25,8 +25,7 @@ test "a class that's newer than the tables is a bad address, and an older one st
   expect tables.cast(memory, 0, shape, label) is none
   expect tables.downcast(memory, 0, classes.downcast(shape, button)) fails :not_a_part(0)
   target = tables.dispatch(memory, 0, classes.call(shape, "draw"))
-  method = classes.method(target.method)
-  expect method.class == shape and method.name == "draw" and target.at == 0
+  expect target_name(classes, target) == "Shape.draw@0"
 }
 
 test "a class that's newer than the tables is a bad address in a half-built object too" {
@@ -75,8 +74,7 @@ test "on any bytes, old tables answer as fresh ones would if every newer pointer
 // Adds a few classes with their steps, and notes the numbers of their tables, half-built or not.
 fn grow(edit rng: Rng, edit classes: Hierarchy, edit ids: List<ClassId>, edit numbers: List<u32>) {
   for _ in 0..=rng.below(5) {
-    class = classes.add(random_class(edit rng, "C{ids.size}", ids)) catch _ { continue }
-    ids.push(class)
+    class = add_random_class(edit rng, edit classes, edit ids) else continue
     classes.add_steps(class)
     for step in classes.tables.steps(class) {
       for pointer in step.pointers { numbers.push(pointer.table) }

@@ -1,6 +1,6 @@
 // Makes up tangled classes, for comparing the package with other implementations.
 
-import objectlayout { Class, ClassId, Field, Parent }
+import objectlayout { Class, ClassId, Field, Hierarchy, Parent }
 import random { Rng }
 
 // With so few names, classes often declare the same one.
@@ -27,5 +27,16 @@ pub fn random_class(edit rng: Rng, name: Str, earlier: [ClassId]) -> Class {
     if rng.chance(0.35) { class.methods.push(method) }
   }
 
+  class
+}
+
+// Adds a random class whose parents are among `ids`, and puts it there too, unless it's refused.
+pub fn add_random_class(
+  edit rng: Rng,
+  edit classes: Hierarchy,
+  edit ids: List<ClassId>,
+) -> ClassId? {
+  class = classes.add(random_class(edit rng, "C{ids.size}", ids)) catch _ { return none }
+  ids.push(class)
   class
 }

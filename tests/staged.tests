@@ -1,7 +1,7 @@
 // An object at address 0 that a test takes through its steps.
 
-import objectlayout { ClassId, Hierarchy, Target }
-import ./notation { id }
+import objectlayout { ClassId, Hierarchy }
+import ./notation { id, target_name }
 
 // Once the object has ended, `step` is -1.
 pub data Staged { classes: Hierarchy, class: ClassId, memory: List<u8>, step: Int }
@@ -32,11 +32,5 @@ pub fn Staged.cast(self, at: Int, from: Str, to: Str) -> Int? {
 
 pub fn Staged.call(self, at: Int, class: Str, method: Str) -> Text {
   call = @classes.call(id(@classes, class), method)
-  @name_of(@classes.tables.dispatch(@memory, at, call))
-}
-
-// Says what a call runs, as in "Flyer.move@16".
-pub fn Staged.name_of(self, target: Target) -> Text {
-  method = @classes.method(target.method)
-  "{@classes.layout(method.class).name}.{method.name}@{target.at}"
+  target_name(@classes, @classes.tables.dispatch(@memory, at, call))
 }
