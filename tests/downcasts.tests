@@ -1,20 +1,23 @@
 // Casts down by a fixed adjustment.
 
 import objectlayout { BadAddress, Downcast, Hierarchy, Options }
-import ./notation { bats, hierarchy, id, parse, parts, refusal }
+import ./notation { bats, hierarchy, id, labels, parse, parts, refusal }
 import ./staged { Staged }
 
+// A Label is 48 bytes, and has its Named at 24.
 fn widgets() -> Hierarchy {
-  hierarchy([
-    "Shape | x=8",
-    "Named | name=8",
+  var classes = labels()
+  for declaration in [
     "Clickable | handler=8",
-    "Label: Shape Named | text=8",
     "Button: Clickable Label",
     "Caption: Label",
     "Title: Label",
     "Card: Caption Title",
-  ])
+  ] {
+    _ = classes.add(parse(classes, declaration))
+  }
+
+  classes
 }
 
 fn items() -> Hierarchy {
@@ -32,16 +35,16 @@ fn objects(classes: Hierarchy, names: Str) -> List<u8> {
   memory
 }
 
-fn follow(classes: Hierarchy, memory: [u8], at: Int, from: Str, to: Str) -> Int {
+fn cast_down(classes: Hierarchy, memory: [u8], at: Int, from: Str, to: Str) -> Int {
   classes.tables.downcast(memory, at, downcast(classes, from, to))
 }
 
 test "a downcast subtracts the base's offset in its heir" {
   classes = widgets()
-  expect classes.layout(id(classes, "Label")).size == 40
-  expect downcast(classes, "Named", "Label").offset == 16
+  expect classes.layout(id(classes, "Label")).size == 48
+  expect downcast(classes, "Named", "Label").offset == 24
   expect downcast(classes, each("Shape", "Label"), "Label").offset == 0
-  expect downcast(classes, "Named", "Button").offset == 32
+  expect downcast(classes, "Named", "Button").offset == 40
   expect downcast(classes, "Label", "Button").offset == 16
   expect downcast(items(), "Mark", "Item").offset == 8
 }
@@ -76,32 +79,32 @@ test "a downcast leads from the base's part to the heir's" {
   classes = widgets()
   var memory: List<u8> = [255]
   expect classes.tables.append(edit memory, id(classes, "Label")) == 8
-  expect follow(classes, memory, 24, "Named", "Label") == 8
-  expect follow(classes, memory, 8, each("Shape", "Label"), "Label") == 8
+  expect cast_down(classes, memory, 32, "Named", "Label") == 8
+  expect cast_down(classes, memory, 8, each("Shape", "Label"), "Label") == 8
 
   button = objects(classes, "Button")
-  expect follow(classes, button, 32, "Named", "Label") == 16
-  expect follow(classes, button, 32, "Named", "Button") == 0
-  expect follow(items(), objects(items(), "Item"), 8, "Mark", "Item") == 0
+  expect cast_down(classes, button, 40, "Named", "Label") == 16
+  expect cast_down(classes, button, 40, "Named", "Button") == 0
+  expect cast_down(items(), objects(items(), "Item"), 8, "Mark", "Item") == 0
 }
 
 test "each copy of a base casts down to its own heir, and never across" {
   classes = widgets()
   card = objects(classes, "Card")
-  expect follow(classes, card, 16, "Named", "Label") == 0
-  expect follow(classes, card, 56, "Named", "Label") == 40
-  expect follow(classes, card, 56, "Named", "Title") == 40
-  expect follow(classes, card, 16, "Named", "Title") fails BadAddress(:not_a_part(16))
-  expect classes.tables.cast(card, 16, id(classes, "Named"), id(classes, "Title")) == 40
+  expect cast_down(classes, card, 24, "Named", "Label") == 0
+  expect cast_down(classes, card, 72, "Named", "Label") == 48
+  expect cast_down(classes, card, 72, "Named", "Title") == 48
+  expect cast_down(classes, card, 24, "Named", "Title") fails BadAddress(:not_a_part(24))
+  expect classes.tables.cast(card, 24, id(classes, "Named"), id(classes, "Title")) == 48
 }
 
 test "objects that only lie as an heir's bases would are bad addresses" {
   classes = widgets()
   memory = objects(classes, "Shape Named Shape")
-  expect memory.size == 48
-  expect follow(classes, memory, 16, "Named", "Label") fails BadAddress(:not_a_part(16))
-  expect follow(classes, memory, 0, "Shape", "Label") fails BadAddress(:not_a_part(0))
-  expect follow(classes, objects(classes, "Named"), 0, "Named", "Label") fails BadAddress(
+  expect memory.size == 64
+  expect cast_down(classes, memory, 24, "Named", "Label") fails BadAddress(:not_a_part(24))
+  expect cast_down(classes, memory, 0, "Shape", "Label") fails BadAddress(:not_a_part(0))
+  expect cast_down(classes, objects(classes, "Named"), 0, "Named", "Label") fails BadAddress(
     :not_a_part(0)
   )
 }
@@ -109,28 +112,28 @@ test "objects that only lie as an heir's bases would are bad addresses" {
 test "a downcast is a bad address where an upcast from the base is" {
   classes = widgets()
   label = objects(classes, "Label")
-  (at, size) = each((-8, 40), (0, 40), (8, 40), (20, 40), (40, 40), (16, 39))
+  (at, size) = each((-8, 48), (0, 48), (8, 48), (28, 48), (48, 48), (24, 47))
   upcast = classes.upcast(id(classes, "Named"), id(classes, "Named"))
-  expect follow(classes, label[..size], at, "Named", "Label") fails BadAddress(_)
-  expect refusal(() => follow(classes, label[..size], at, "Named", "Label"))
+  expect cast_down(classes, label[..size], at, "Named", "Label") fails BadAddress(_)
+  expect refusal(() => cast_down(classes, label[..size], at, "Named", "Label"))
     == refusal(() => classes.tables.upcast(label[..size], at, upcast))
 }
 
 test "a field that holds the heir's table number doesn't pass for the heir" {
   var classes = widgets()
-  _ = classes.add(parse(classes, "Pair | first=8 second=8"))
+  _ = classes.add(parse(classes, "Pair | first=8 second=8 third=8"))
   _ = classes.add(parse(classes, "Entry: Pair Named"))
-  expect parts(classes, "Entry") == "Entry@0 Pair@0 Named@24"
+  expect parts(classes, "Entry") == "Entry@0 Pair@0 Named@32"
   var memory = objects(classes, "Entry Shape")
   memory.store_le32(8, classes.tables.of(id(classes, "Label"))[0].number)
-  expect follow(classes, memory, 24, "Named", "Label") fails BadAddress(:not_a_part(24))
+  expect cast_down(classes, memory, 32, "Named", "Label") fails BadAddress(:not_a_part(32))
 }
 
 test "a downcast that was compiled earlier works in a later class, even one that shares the heir" {
   var classes = widgets()
   to_label = downcast(classes, "Named", "Label")
   _ = classes.add(parse(classes, "Menu: Clickable *Label | items=8"))
-  expect classes.tables.downcast(objects(classes, "Menu"), 40, to_label) == 24
+  expect classes.tables.downcast(objects(classes, "Menu"), 48, to_label) == 24
 }
 
 test "a downcast reaches an heir only while that's live" {
@@ -138,19 +141,10 @@ test "a downcast reaches an heir only while that's live" {
   var button = Staged.new(widgets(), "Button")
   for step in [0, 1, 2, 3, 4, 3, 2, 1, 0, -1] {
     button.move_to(step)
-    for (heir, first_step, at) in [("Named", 2, 32), ("Label", 3, 16), ("Button", 4, 0)] {
-      found = some(follow(button.classes, button.memory, 32, "Named", heir)) catch BadAddress(_) {
-        none
-      }
-
+    (classes, memory) = (button.classes, button.memory)
+    for (heir, first_step, at) in [("Named", 2, 40), ("Label", 3, 16), ("Button", 4, 0)] {
+      found = some(cast_down(classes, memory, 40, "Named", heir)) catch BadAddress(_) { none }
       expect found == if step >= first_step { some(at) } else { none }
     }
   }
-}
-
-test "tables that were taken before the heir was added find no such heir" {
-  var classes = widgets()
-  (tables, label) = (classes.tables, objects(classes, "Label"))
-  _ = classes.add(parse(classes, "Link: Label"))
-  expect tables.downcast(label, 16, downcast(classes, "Named", "Link")) fails :not_a_part(16)
 }

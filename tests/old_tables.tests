@@ -40,6 +40,14 @@ test "a class that's newer than the tables is a bad address in a half-built obje
   expect tables.upcast(memory, 0, classes.upcast(shape, shape)) == 0
 }
 
+test "tables that were taken before the heir was added find no such heir" {
+  var classes = labels(), memory = List<u8>()
+  (tables, named) = (classes.tables, id(classes, "Named"))
+  _ = tables.append(edit memory, id(classes, "Label"))
+  link = classes.add(parse(classes, "Link: Label"))
+  expect tables.downcast(memory, 24, classes.downcast(named, link)) fails :not_a_part(24)
+}
+
 test "on any bytes, old tables answer as fresh ones would if every newer pointer were zero" (
   seed: Int,
 ) {
