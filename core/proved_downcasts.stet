@@ -121,8 +121,6 @@ pub proof fn a_downcast_reaches_only_live_parts(
     site.has_live(tables.layouts, to, there - start)
   }
 
-  tables.the_last_step_has_the_finished_tables(class)
-  tables.steps_are_in_order(class)
   tables.only_live_parts_have_tables(memory, start, class, step, at)
   if earlier.downcast(part.class, to) returns downcast {
     tables.a_downcast_stays_valid(earlier.tables, downcast)
@@ -171,8 +169,6 @@ pub proof fn a_live_part_casts_down_as_in_a_whole_object(
     false
   }
 
-  tables.the_last_step_has_the_finished_tables(class)
-  tables.steps_are_in_order(class)
   tables.a_live_part_has_its_table(memory, start, class, step, at)
   tables.a_part_has_its_table(alone, 0, current.class, at)
   if tables.half_built_named(memory, address, part.class) is some(found)

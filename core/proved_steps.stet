@@ -115,8 +115,6 @@ pub proof fn only_live_parts_are_accepted(
 
   claim if tables.finished_object(memory, address, part.class) returns _ { false }
 
-  tables.the_last_step_has_the_finished_tables(class)
-  tables.steps_are_in_order(class)
   tables.only_live_parts_have_tables(memory, start, class, step, at)
 }
 
@@ -152,8 +150,6 @@ pub proof fn only_live_parts_are_reached(
     site.has_live(tables.layouts, to, there - start)
   }
 
-  tables.the_last_step_has_the_finished_tables(class)
-  tables.steps_are_in_order(class)
   tables.only_live_parts_have_tables(memory, start, class, step, at)
   if earlier.upcast(part.class, to) returns upcast { prove upcast.is_for(tables.layouts) }
 }
@@ -219,8 +215,6 @@ pub proof fn live_parts_answer_as_a_whole_object(
     false
   }
 
-  tables.the_last_step_has_the_finished_tables(class)
-  tables.steps_are_in_order(class)
   tables.a_live_part_has_its_table(memory, start, class, step, at)
   tables.a_part_has_its_table(alone, 0, current.class, at)
   if tables.half_built_named(memory, address, part.class) is some(found)

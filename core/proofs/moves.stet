@@ -114,11 +114,11 @@ internal proof fn Tables.a_live_part_has_its_table(
   step: Int,
   at: Int,
 ) {
-  require @is_at(memory, start, whole, step)
+  require @is_at(memory, start, whole, step) and step < @steps_by_class[whole].size - 1
 
   spec current = @steps_by_class[whole][step]
 
-  require current.part != 0 and @layouts.has_part(current.class, at)
+  require @layouts.has_part(current.class, at)
 
   spec site = Site { whole, part: current.part }
   spec part = @layouts.classes[current.class].parts[at]
@@ -131,6 +131,7 @@ internal proof fn Tables.a_live_part_has_its_table(
     and original.offset == part.offset
     and @of(current.class).has(original)
 
+  @an_earlier_step_is_half_built(whole, step)
   @a_step_is_sound(whole, step)
   unfold current.is_sound(whole, @layouts, @finished, @starts, @half_built)
   unfold are_tables_of(@of(current.class), @layouts.classes[current.class], @layouts)
@@ -154,12 +155,10 @@ internal proof fn Tables.only_live_parts_have_tables(
   step: Int,
   at: Int,
 ) {
-  require @is_at(memory, start, whole, step) and @layouts.has_part(whole, at)
+  require @is_at(memory, start, whole, step) and step < @steps_by_class[whole].size - 1
+  require @layouts.has_part(whole, at)
 
   spec current = @steps_by_class[whole][step]
-
-  require current.part != 0
-
   spec site = Site { whole, part: current.part }
   spec part = @layouts.classes[whole].parts[at]
   claim @table_named(memory, start + part.offset, part.class) is none
@@ -172,6 +171,7 @@ internal proof fn Tables.only_live_parts_have_tables(
       and found.table.offset == part.offset - current.offset
   }
 
+  @an_earlier_step_is_half_built(whole, step)
   @a_step_is_sound(whole, step)
   if current.pointers.find_where(pointer => pointer.offset == part.offset) is some(n) {
     @a_pointer_names_its_table(memory, start, whole, step, n, part.class)

@@ -149,3 +149,12 @@ internal proof fn Tables.the_last_step_has_the_finished_tables(self, class: Clas
   prove every table in @of(class) { site.real_offset(@layouts, table.offset) == table.offset }
   unfold are_tables_of(@of(class), @layouts.classes[class], @layouts)
 }
+
+// Part 0 is the object itself. It has the last step, and no part has two.
+proof fn Tables.an_earlier_step_is_half_built(self, class: ClassId, n: Int) {
+  require @has_steps(class) and 0 <= n < @steps_by_class[class].size - 1
+  claim @steps_by_class[class][n].part != 0
+
+  @the_last_step_has_the_finished_tables(class)
+  @steps_are_in_order(class)
+}
