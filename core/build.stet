@@ -59,7 +59,7 @@ fn Tables.write_pointers(self, edit memory: [u8], at: Int, class: ClassId) {
   claim every other in 0..memory.size { at <= other < end or memory[other] == (old memory)[other] }
 
   tables = @of(class)
-  proof @pointers_fit(class)
+  proof @a_class_has_its_tables(class)
   for done, table in tables {
     invariant every n in 0..done {
       points_to(memory, at + tables[n].offset, tables[n].number, @layouts.options.pointer_size)

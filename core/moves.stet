@@ -22,7 +22,7 @@ pub fn Tables.begin(self, edit memory: [u8], at: Int, class: ClassId) fails BadA
 
   first = @steps(class)[0]
   proof @a_step_is_sound(class, 0)
-  proof @pointers_are_apart(class)
+  proof @layouts.parts_have_room_for_pointers(class)
   @make_room(edit memory, at, class)
   proof @layouts.address_is_aligned(class, 0, at)
   replace_pointers(edit memory, at, [], first.pointers)
@@ -101,7 +101,7 @@ pub fn Tables.finished_object(self, memory: [u8], at: Int, class: ClassId) -> Ob
 
   // The first destructor runs before any move, so a leftover pointer has to be caught here.
   start = at - found.offset
-  proof @pointers_fit(found.object)
+  proof @a_class_has_its_tables(found.object)
   for table in @of(found.object) {
     if @load_pointer(memory, start + table.offset) != u64(table.number) { fail :wrong_step(at) }
   }
@@ -120,7 +120,7 @@ fn Tables.move(self, edit memory: [u8], at: Int, class: ClassId, from: [Pointer]
   claim @differ_only_in_pointers(memory, old memory, at, class)
   claim if @has_only(old memory, at, class, from) { succeeds and @has_only(memory, at, class, to) }
 
-  proof @pointers_are_apart(class)
+  proof @layouts.parts_have_room_for_pointers(class)
   if not 0 <= at <= memory.size - @layouts.classes[class].size { fail :out_of_bounds(at) }
   if at & (@layouts.options.pointer_size - 1) != 0 { fail :misaligned(at) }
 

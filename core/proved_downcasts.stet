@@ -175,7 +175,7 @@ pub proof fn a_live_part_casts_down_as_in_a_whole_object(
       and tables.original_of(found) is some(original)
       and earlier.downcast(part.class, to) returns downcast {
     prove tables.table_named(alone, part.offset, part.class) == original by {
-      tables.pointers_fit(current.class)
+      tables.a_class_has_its_tables(current.class)
     }
 
     tables.a_downcast_stays_valid(earlier.tables, downcast)

@@ -220,7 +220,7 @@ pub proof fn live_parts_answer_as_a_whole_object(
   if tables.half_built_named(memory, address, part.class) is some(found)
       and tables.original_of(found) is some(original) {
     prove tables.table_named(alone, part.offset, part.class) == original by {
-      tables.pointers_fit(current.class)
+      tables.a_class_has_its_tables(current.class)
     }
 
     if earlier.upcast(part.class, to) returns upcast {
@@ -246,7 +246,7 @@ pub proof fn a_move_changes_no_field_and_nothing_outside(
   claim every address, byte in memory {
     0 <= address - start < classes.layout(class).size or byte == before[address]
   } by {
-    classes.tables.pointers_are_apart(class)
+    classes.tables.layouts.parts_have_room_for_pointers(class)
   }
 
   claim if field_span(classes, class, at, name) is some(field) {

@@ -219,3 +219,13 @@ internal spec fn position_of_base(layouts: Layouts, class: ClassId, at: Int, bas
   shared = (try owner.parts.get(base)).shared_base else return at + base
   (try object.shared_bases.get(shared)).part + base - (try owner.shared_bases.get(shared)).part
 }
+
+// Each part's table pointer is inside the object, and clear of any that it doesn't share.
+internal spec fn has_room_for_pointers(object: Layout, pointer_size: Int) -> Bool {
+  every part in object.parts {
+    part.offset + pointer_size <= object.size and every other in object.parts {
+      other.offset == part.offset
+        or are_apart(part.offset, pointer_size, other.offset, pointer_size)
+    }
+  }
+}

@@ -61,7 +61,7 @@ fn Tables.add_step(edit self, site: Site) -> Step {
 
   Part { class, offset, .. } = @layouts.classes[site.whole].parts[site.part]
   originals = @of(class)
-  proof @tables_are_of(class)
+  proof @a_class_has_its_tables(class)
   if site.part == 0 {
     prove every table in originals { site.real_offset(@layouts, table.offset) == table.offset }
     finished = originals.map(table => Pointer { offset: table.offset, table: table.number })

@@ -16,8 +16,8 @@ proof fn Tables.a_body_keeps_its_tables(self, class: ClassId, at: Int, first: In
 
   claim first + n < outer.size and outer[first + n].offset == part.offset + inner[n].offset
 
-  @pointers_fit(class)
-  @pointers_fit(part.class)
+  @a_class_has_its_tables(class)
+  @a_class_has_its_tables(part.class)
   if n > 0 { @a_body_keeps_its_tables(class, at, first, n - 1) }
   @a_body_keeps_its_pointers(class, at, inner[n].offset)
   if first + n < outer.size {
@@ -60,7 +60,7 @@ proof fn Tables.pointers_are_where_parts_begin(self, class: ClassId, offset: Int
   spec object = @layouts.classes[class]
   claim @has_pointer_at(class, offset) == object.parts.any(part => part.offset == offset)
 
-  @tables_are_of(class)
+  @a_class_has_its_tables(class)
 }
 
 // The table at `n` in `finished` belongs to one of the first `count` classes.

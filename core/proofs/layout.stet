@@ -303,3 +303,24 @@ internal proof fn Layouts.a_body_has_only_bases(self, class: ClassId, outer: Int
     @part_has_its_body(parts[first].class, last - first)
   }
 }
+
+internal proof fn Layouts.parts_have_room_for_pointers(self, class: ClassId) {
+  require @has(class)
+
+  spec object = @classes[class]
+  spec size = @options.pointer_size
+  claim has_room_for_pointers(object, size)
+
+  prove every at, part in object.parts { part.offset + size <= object.size } by {
+    @part_has_its_body(class, at)
+    @pointer_follows(class, at, at)
+  }
+
+  prove every at, part in object.parts {
+    every n, other in object.parts {
+      other.offset == part.offset or are_apart(part.offset, size, other.offset, size)
+    }
+  } by {
+    @pointer_follows(class, min(at, n), max(at, n))
+  }
+}

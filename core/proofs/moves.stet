@@ -14,8 +14,7 @@ internal proof fn Tables.a_step_is_sound(self, class: ClassId, n: Int) {
   site = Site { whole: class, part: step.part }
   originals = @of(step.class)
   parts = @layouts.classes[step.class].parts
-  @tables_are_of(step.class)
-  @pointers_fit(step.class)
+  @a_class_has_its_tables(step.class)
 
   prove every k, pointer in step.pointers {
     @layouts.classes[class].parts.any(part => part.offset == pointer.offset)
@@ -33,36 +32,6 @@ internal proof fn Tables.a_step_is_sound(self, class: ClassId, n: Int) {
         and parts.find_where(part => part.offset == originals[earlier].offset) is some(other) {
       site.keeps_pointers_apart(@layouts, at, other)
     }
-  }
-}
-
-spec fn has_room_for_pointers(object: Layout, pointer_size: Int) -> Bool {
-  every part in object.parts {
-    part.offset + pointer_size <= object.size and every other in object.parts {
-      other.offset == part.offset
-        or are_apart(part.offset, pointer_size, other.offset, pointer_size)
-    }
-  }
-}
-
-internal proof fn Tables.pointers_are_apart(self, class: ClassId) {
-  require @layouts.has(class)
-
-  spec object = @layouts.classes[class]
-  spec size = @layouts.options.pointer_size
-  claim has_room_for_pointers(object, size)
-
-  prove every at, part in object.parts { part.offset + size <= object.size } by {
-    @layouts.part_has_its_body(class, at)
-    @layouts.pointer_follows(class, at, at)
-  }
-
-  prove every at, part in object.parts {
-    every n, other in object.parts {
-      other.offset == part.offset or are_apart(part.offset, size, other.offset, size)
-    }
-  } by {
-    @layouts.pointer_follows(class, min(at, n), max(at, n))
   }
 }
 

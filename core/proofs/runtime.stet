@@ -28,16 +28,25 @@ proof fn tables_stay_right(tables: [Table], object: Layout, layouts: Layouts, gr
   claim are_tables_of(tables, object, grown)
 }
 
-internal proof fn Tables.pointers_fit(self, class: ClassId) {
+// What's true of `of(class)`. For the pointers of a layout's parts, with no tables in question, use
+// `parts_have_room_for_pointers`.
+internal proof fn Tables.a_class_has_its_tables(self, class: ClassId) {
   require @layouts.has(class)
 
   spec object = @layouts.classes[class]
   spec pointer_size = @layouts.options.pointer_size
 
-  claim are_in_order(@of(class), pointer_size)
-  claim every table in @of(class) { 0 <= table.offset <= object.size - pointer_size }
+  claim @of(class).size > 0 and are_in_order(@of(class), pointer_size)
+  claim every n, table in @of(class) {
+    table.object == class
+      and table.number == first_finished + @starts[Int(class)] + n
+      and table.is_sound(@layouts)
+      and object.parts.any(part => part.offset == table.offset)
+      and 0 <= table.offset <= object.size - pointer_size
+  }
 
-  @pointers_are_apart(class)
+  @layouts.parts_have_room_for_pointers(class)
+  unfold are_tables_of(@of(class), object, @layouts)
   prove every table in @of(class) {
     table.classes.size > 0 and table.suits(table.classes[0], object, @layouts)
   }

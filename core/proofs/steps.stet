@@ -79,23 +79,6 @@ internal proof fn Tables.an_upcast_is_relocated(
   }
 }
 
-proof fn Tables.tables_are_of(self, class: ClassId) {
-  require @layouts.has(class)
-
-  claim @of(class).size > 0
-  claim every n, table in @of(class) {
-    table.object == class
-      and table.number == first_finished + @starts[Int(class)] + n
-      and table.is_sound(@layouts)
-      and @layouts.classes[class].parts.any(part => part.offset == table.offset)
-  }
-
-  unfold are_tables_of(@of(class), @layouts.classes[class], @layouts)
-  prove every table in @of(class) {
-    table.classes.size > 0 and table.suits(table.classes[0], @layouts.classes[class], @layouts)
-  }
-}
-
 internal proof fn Tables.steps_are_in_order(self, class: ClassId) {
   require @has_steps(class)
 
@@ -144,7 +127,7 @@ internal proof fn Tables.the_last_step_has_the_finished_tables(self, class: Clas
   }
 
   @a_step_is_sound(class, steps.size - 1)
-  @tables_are_of(class)
+  @a_class_has_its_tables(class)
   unfold final.is_sound(class, @layouts, @finished, @starts, @half_built)
   prove every table in @of(class) { site.real_offset(@layouts, table.offset) == table.offset }
   unfold are_tables_of(@of(class), @layouts.classes[class], @layouts)
