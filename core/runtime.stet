@@ -39,9 +39,7 @@ pub type Tables {
     table.number == first_finished + n and table.is_sound(@layouts)
   }
   claim are_half_built(@half_built, @finished, @layouts)
-  claim every class, steps in @steps_by_class {
-    are_steps_of(steps, class, @layouts, @finished, @starts, @half_built)
-  }
+  claim every class, steps in @steps_by_class { are_steps_of(steps, class, @contents()) }
 
 internal fn Tables.new(options: Options) -> Tables { Tables { layouts: Layouts.new(options) } }
 
@@ -61,12 +59,13 @@ internal fn Tables.add_class(edit self, take layout: Layout, take tables: List<T
   claim identical(@layouts, grown) and @extends(old self)
 
   proof @finished_stay_sound(layout)
-  proof @steps_stay_sound(
-    grown,
-    @finished + tables,
-    @starts + [u32(@finished.size + tables.size)],
-    @half_built,
-  )
+  proof @steps_stay_sound(Contents {
+    layouts: grown,
+    finished: @finished + tables,
+    starts: @starts + [u32(@finished.size + tables.size)],
+    half_built: @half_built,
+  })
+
   @layouts.push(layout)
   @finished.append(tables)
   @starts.push(u32(@finished.size))

@@ -35,16 +35,12 @@ internal fn Tables.add_steps(edit self, class: ClassId) {
     invariant steps.size == done and every n, step in steps { step.part == parts[n] }
 
     // A step stays sound as the tables of later ones are added.
-    invariant every step in steps {
-      step.is_sound(class, @layouts, @finished, @starts, @half_built)
-    }
+    invariant every step in steps { step.is_sound(class, @contents()) }
 
-    spec (before, earlier) = (self, steps)
+    spec (before, earlier) = (@contents(), steps)
     steps.push(@add_step(Site { whole: class, part }))
-    prove every step in earlier {
-      step.is_sound(class, @layouts, @finished, @starts, @half_built)
-    } by {
-      step.stays_sound(class, before, @layouts, @finished, @starts, @half_built)
+    prove every step in earlier { step.is_sound(class, @contents()) } by {
+      step.stays_sound(class, before, @contents())
     }
   }
 
@@ -56,8 +52,7 @@ internal fn Tables.add_steps(edit self, class: ClassId) {
 fn Tables.add_step(edit self, site: Site) -> Step {
   proved require site.is_in(@layouts)
   claim @adds_steps_to(old self) and identical(@steps_by_class, old @steps_by_class)
-  claim result.part == site.part
-    and result.is_sound(site.whole, @layouts, @finished, @starts, @half_built)
+  claim result.part == site.part and result.is_sound(site.whole, @contents())
 
   Part { class, offset, .. } = @layouts.classes[site.whole].parts[site.part]
   originals = @of(class)
@@ -72,7 +67,7 @@ fn Tables.add_step(edit self, site: Site) -> Step {
   made =
     List.filled_by(originals.size, n => HalfBuilt.new(@layouts, site, originals[n], first + u32(n)))
   pointers = made.map(new => Pointer { offset: offset + new.table.offset, table: new.table.number })
-  proof @steps_stay_sound(@layouts, @finished, @starts, @half_built + made)
+  proof @steps_stay_sound(Contents { ..@contents(), half_built: @half_built + made })
   @half_built.append(made)
   Step { part: site.part, class, offset, pointers }
 }

@@ -204,32 +204,40 @@ spec fn are_half_built(half_built: [HalfBuilt], finished: [Table], layouts: Layo
   }
 }
 
-spec fn are_steps_of(
-  steps: [Step],
-  whole: ClassId,
+// The fields of a Tables that its steps refer to. The terms below take these and not the Tables,
+// because they have to be proved of the fields before those are stored. Every Tables already has
+// sound steps, so there's none to pass until that's been done.
+spec data Contents {
   layouts: Layouts,
-  finished: [Table],
-  starts: [u32],
-  half_built: [HalfBuilt],
-) -> Bool {
+  finished: List<Table>,
+  starts: List<u32>,
+  half_built: List<HalfBuilt>,
+}
+
+spec fn Tables.contents(self) -> Contents {
+  Contents { layouts: @layouts, finished: @finished, starts: @starts, half_built: @half_built }
+}
+
+spec fn Contents.extends(self, earlier: Contents) -> Bool {
+  @layouts.extends(earlier.layouts)
+    and begins_with(@finished, earlier.finished)
+    and begins_with(@starts, earlier.starts)
+    and begins_with(@half_built, earlier.half_built)
+}
+
+spec fn are_steps_of(steps: [Step], whole: ClassId, contents: Contents) -> Bool {
   opaque
 
-  is_construction_order(steps.map(step => step.part), layouts, whole)
-    and every step in steps { step.is_sound(whole, layouts, finished, starts, half_built) }
+  is_construction_order(steps.map(step => step.part), contents.layouts, whole)
+    and every step in steps { step.is_sound(whole, contents) }
 }
 
 // A step has a pointer for each table of its class, at that table's real offset. At the last step
 // it holds that table, and at any other, one that was made from it for this step.
-spec fn Step.is_sound(
-  self,
-  whole: ClassId,
-  layouts: Layouts,
-  finished: [Table],
-  starts: [u32],
-  half_built: [HalfBuilt],
-) -> Bool {
+spec fn Step.is_sound(self, whole: ClassId, contents: Contents) -> Bool {
   opaque
 
+  Contents { layouts, finished, starts, half_built } = contents
   site = Site { whole, part: @part }
   site.is_in(layouts)
     and @class == site.class(layouts)

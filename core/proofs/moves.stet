@@ -6,11 +6,11 @@ internal proof fn Tables.a_step_is_sound(self, class: ClassId, n: Int) {
   require @has_steps(class) and 0 <= n < @steps_by_class[class].size
 
   spec step = @steps_by_class[class][n]
-  claim @layouts.has(class) and step.is_sound(class, @layouts, @finished, @starts, @half_built)
+  claim @layouts.has(class) and step.is_sound(class, @contents())
   claim step.pointers.size > 0 and are_pointers_of(step.pointers, @layouts.classes[class])
 
-  unfold are_steps_of(@steps_by_class[class], class, @layouts, @finished, @starts, @half_built)
-  unfold step.is_sound(class, @layouts, @finished, @starts, @half_built)
+  unfold are_steps_of(@steps_by_class[class], class, @contents())
+  unfold step.is_sound(class, @contents())
   site = Site { whole: class, part: step.part }
   originals = @of(step.class)
   parts = @layouts.classes[step.class].parts
@@ -102,7 +102,7 @@ internal proof fn Tables.a_live_part_has_its_table(
 
   @an_earlier_step_is_half_built(whole, step)
   @a_step_is_sound(whole, step)
-  unfold current.is_sound(whole, @layouts, @finished, @starts, @half_built)
+  unfold current.is_sound(whole, @contents())
   unfold are_tables_of(@of(current.class), @layouts.classes[current.class], @layouts)
   if @of(current.class).find_where(table => table.serves(part, @layouts)) is some(n) {
     prove current.pointers[n].offset == offset

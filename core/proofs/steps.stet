@@ -2,46 +2,27 @@
 
 part of runtime
 
-proof fn Step.stays_sound(
-  self,
-  whole: ClassId,
-  tables: Tables,
-  layouts: Layouts,
-  finished: [Table],
-  starts: [u32],
-  half_built: [HalfBuilt],
-) {
-  require @is_sound(whole, tables.layouts, tables.finished, tables.starts, tables.half_built)
-  require layouts.extends(tables.layouts) and begins_with(finished, tables.finished)
-  require begins_with(starts, tables.starts) and begins_with(half_built, tables.half_built)
-  claim @is_sound(whole, layouts, finished, starts, half_built)
+proof fn Step.stays_sound(self, whole: ClassId, contents: Contents, grown: Contents) {
+  require @is_sound(whole, contents) and grown.extends(contents)
+  claim @is_sound(whole, grown)
 }
 
 // Adding layouts and tables of either kind spoils no step or half-built table.
-proof fn Tables.steps_stay_sound(
-  self,
-  layouts: Layouts,
-  finished: [Table],
-  starts: [u32],
-  half_built: [HalfBuilt],
-) {
-  require layouts.extends(@layouts) and begins_with(finished, @finished)
-  require begins_with(starts, @starts) and begins_with(half_built, @half_built)
+proof fn Tables.steps_stay_sound(self, grown: Contents) {
+  require grown.extends(@contents())
 
-  claim are_half_built(@half_built, finished, layouts)
-  claim every class, steps in @steps_by_class {
-    are_steps_of(steps, class, layouts, finished, starts, half_built)
-  } by {
-    order.stays_in_order(steps.map(step => step.part), @layouts, layouts, class)
-    prove every step in steps { step.is_sound(class, layouts, finished, starts, half_built) } by {
-      step.stays_sound(class, self, layouts, finished, starts, half_built)
+  claim are_half_built(@half_built, grown.finished, grown.layouts)
+  claim every class, steps in @steps_by_class { are_steps_of(steps, class, grown) } by {
+    order.stays_in_order(steps.map(step => step.part), @layouts, grown.layouts, class)
+    prove every step in steps { step.is_sound(class, grown) } by {
+      step.stays_sound(class, @contents(), grown)
     }
   }
 
   prove every found in @half_built {
-    found.is_made_from(@finished_table(found.original), layouts)
+    found.is_made_from(@finished_table(found.original), grown.layouts)
   } by {
-    found.stays_made_from(@finished_table(found.original), @layouts, layouts)
+    found.stays_made_from(@finished_table(found.original), @layouts, grown.layouts)
   }
 }
 
@@ -92,7 +73,7 @@ internal proof fn Tables.steps_are_in_order(self, class: ClassId) {
 
   claim is_construction_order(steps.map(step => step.part), @layouts, class)
 
-  unfold are_steps_of(steps, class, @layouts, @finished, @starts, @half_built)
+  unfold are_steps_of(steps, class, @contents())
 }
 
 internal proof fn Tables.the_last_step_has_the_finished_tables(self, class: ClassId) {
@@ -128,7 +109,7 @@ internal proof fn Tables.the_last_step_has_the_finished_tables(self, class: Clas
 
   @a_step_is_sound(class, steps.size - 1)
   @a_class_has_its_tables(class)
-  unfold final.is_sound(class, @layouts, @finished, @starts, @half_built)
+  unfold final.is_sound(class, @contents())
   prove every table in @of(class) { site.real_offset(@layouts, table.offset) == table.offset }
   unfold are_tables_of(@of(class), @layouts.classes[class], @layouts)
 }
