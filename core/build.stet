@@ -61,6 +61,7 @@ fn Tables.write_pointers(self, edit memory: [u8], at: Int, class: ClassId) {
   tables = @of(class)
   proof @a_class_has_its_tables(class)
   for done, table in tables {
+    // The pointers don't overlap, so writing one never spoils an earlier one.
     invariant every n in 0..done {
       points_to(memory, at + tables[n].offset, tables[n].number, @layouts.options.pointer_size)
     }

@@ -101,7 +101,6 @@ pub fn Tables.finished_object(self, memory: [u8], at: Int, class: ClassId) -> Ob
 
   // The first destructor runs before any move, so a leftover pointer has to be caught here.
   start = at - found.offset
-  proof @a_class_has_its_tables(found.object)
   for table in @of(found.object) {
     if @load_pointer(memory, start + table.offset) != u64(table.number) { fail :wrong_step(at) }
   }

@@ -31,7 +31,6 @@ internal fn Tables.add_steps(edit self, class: ClassId) {
   var steps = List<Step>()
   parts = order.construction_order(@layouts, class)
   for done, part in parts {
-    invariant @adds_steps_to(old self) and identical(@steps_by_class, old @steps_by_class)
     invariant steps.size == done and every n, step in steps { step.part == parts[n] }
 
     // A step stays sound as the tables of later ones are added.

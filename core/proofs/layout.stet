@@ -312,7 +312,6 @@ internal proof fn Layouts.parts_have_room_for_pointers(self, class: ClassId) {
   claim has_room_for_pointers(object, size)
 
   prove every at, part in object.parts { part.offset + size <= object.size } by {
-    @part_has_its_body(class, at)
     @pointer_follows(class, at, at)
   }
 
